@@ -1,0 +1,83 @@
+// How far an apprentice has come by a given day, in each of the three things that a step requires.
+// Each `spec fn` says what one of them means, and is never built.
+import ./apprentice { Apprentice, Class, Leave, Work }
+import ./program { Category }
+import ./units { Day, Hours }
+
+// In hundredths of an hour, as are the next two.
+pub spec fn worked_by(work: [Work], category: Int, day: Int) -> Int {
+  work.sum(entry => if entry.category == category and entry.day <= day {
+    entry.hours.units
+  } else {
+    0
+  })
+}
+
+pub spec fn counted_by(categories: [Category], work: [Work], day: Int) -> Int {
+  range_list(0, categories.size).sum(at => min(worked_by(work, at, day), categories[at].cap.units))
+}
+
+pub spec fn attended_by(classes: [Class], day: Int) -> Int {
+  classes.sum(class => if class.day <= day { class.hours.units } else { 0 })
+}
+
+pub spec fn is_leave(leave: [Leave], day: Int) -> Bool {
+  any period in leave {
+    period.from <= day and (period.to is not some(to) or day <= to)
+  }
+}
+
+pub spec fn served_before(start: Int, leave: [Leave], day: Int) -> Int {
+  range_list(start, day).count(earlier => not is_leave(leave, earlier))
+}
+
+// Returns the hours worked in one category through the end of `day`, whatever its cap.
+pub fn hours_in_category(work: [Work], category: Int, day: Day) -> Hours {
+  claim result.units == worked_by(work, category, day)
+
+  var total: Hours = 0
+  for entry in work {
+    if entry.category == category and entry.day <= day { total += entry.hours }
+  }
+
+  total
+}
+
+// Returns the work hours that count toward a raise, through the end of `day`.
+pub fn counted_hours(categories: [Category], work: [Work], day: Day) -> Hours {
+  claim result.units == counted_by(categories, work, day)
+
+  var total: Hours = 0
+  for at, category in categories { total += min(hours_in_category(work, at, day), category.cap) }
+  total
+}
+
+pub fn class_hours(classes: [Class], day: Day) -> Hours {
+  claim result.units == attended_by(classes, day)
+
+  var total: Hours = 0
+  for class in classes {
+    if class.day <= day { total += class.hours }
+  }
+
+  total
+}
+
+pub fn is_on_leave(leave: [Leave], day: Int) -> Bool {
+  claim result == is_leave(leave, day)
+
+  leave.any(period => period.from <= day <= (period.to else day))
+}
+
+// Returns the days served before `day` begins. Asking about each day in turn means that leave
+// which overlaps other leave is taken off only once.
+pub fn days_served(apprentice: Apprentice, day: Day) -> Int {
+  claim result == served_before(apprentice.start, apprentice.leave, day)
+
+  var served = 0
+  for earlier in apprentice.start..day {
+    if not is_on_leave(apprentice.leave, earlier) { served += 1 }
+  }
+
+  served
+}
