@@ -81,3 +81,26 @@ pub fn days_served(apprentice: Apprentice, day: Day) -> Int {
 
   served
 }
+
+// Progress is never lost as the days go by, which lets a raise be found by binary search.
+pub proof fn counted_hours_never_fall(categories: [Category], work: [Work]) {
+  claim every early: Int, late: Int {
+    if early <= late {
+      counted_by(categories, work, early) <= counted_by(categories, work, late)
+    }
+  }
+}
+
+pub proof fn class_hours_never_fall(classes: [Class]) {
+  claim every early: Int, late: Int {
+    if early <= late { attended_by(classes, early) <= attended_by(classes, late) }
+  }
+}
+
+pub proof fn days_served_never_fall(start: Int, leave: [Leave]) {
+  claim every early: Int, late: Int {
+    if early <= late {
+      served_before(start, leave, early) <= served_before(start, leave, late)
+    }
+  }
+}
