@@ -12,4 +12,10 @@ pub data Step {
   months: Size,
 }
 
+pub fn Step.requires_nothing(self) -> Bool {
+  @work_hours == 0 and @class_hours == 0 and @months == 0
+}
+
+// The first step is the starting wage.
 pub data Program { steps: List<Step>, categories: List<Category> }
+  where @steps.size > 0 and @steps[0].requires_nothing()

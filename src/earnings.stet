@@ -1,0 +1,65 @@
+// Gives each timesheet entry the rate that the apprentice had earned by its day.
+import ./apprentice { Apprentice }
+import ./program { Program }
+import ./raises { qualifies }
+import ./units { DailyHours, Day, Rate }
+
+// It has no category, since caps have no bearing on what's paid.
+pub data Shift { day: Day, hours: DailyHours, rate: Rate }
+
+// Whether `rate` is the best rate of the steps whose requirements are met on `day`.
+spec fn is_rate_due(program: Program, apprentice: Apprentice, day: Int, rate: Rate) -> Bool {
+  (every step in program.steps {
+    if qualifies(program.categories, step, apprentice, day) { step.rate <= rate }
+  })
+    and (any step in program.steps {
+      qualifies(program.categories, step, apprentice, day) and step.rate == rate
+    })
+}
+
+pub fn shifts(program: Program, apprentice: Apprentice, today: Day) -> List<Shift> {
+  require every entry in apprentice.work { apprentice.start <= entry.day <= today }
+
+  // Every entry is there once, with all of its hours, at the rate that's due.
+  claim result.size == apprentice.work.size
+  claim every at, entry in apprentice.work {
+    result[at].day == entry.day
+      and result[at].hours == entry.hours
+      and is_rate_due(program, apprentice, entry.day, result[at].rate)
+  }
+
+  reached = program.steps.map(
+    step => raises.milestones(program.categories, step, apprentice, today).reached()
+  )
+
+  apprentice.work.map(entry => Shift {
+    day: entry.day,
+    hours: entry.hours,
+    rate: rate_on(program, reached, entry.day),
+  })
+}
+
+// `reached` has the day on which each step was reached.
+fn rate_on(program: Program, reached: [Day?], day: Day) -> Rate {
+  require reached.size == program.steps.size
+  claim every at, step in program.steps {
+    if reached[at] is some(since) and since <= day { step.rate <= result }
+  }
+
+  claim any at, step in program.steps {
+    reached[at] is some(since) and since <= day and step.rate == result
+  }
+
+  var best: Rate? = none
+  for at, step in program.steps {
+    invariant every done in 0..at {
+      if reached[done] is some(since) and since <= day {
+        best is some(rate) and program.steps[done].rate <= rate
+      }
+    }
+
+    if reached[at] is some(since) and since <= day { best = max(best else step.rate, step.rate) }
+  }
+
+  best else panic("the first step is reached on the first day")
+}
