@@ -1,5 +1,5 @@
-// One apprentice's records, after corrections. The lists may be in any order.
-import ./units { DailyHours, Day }
+// One apprentice's records, after corrections. Only the paychecks have to be in order.
+import ./units { Amount, DailyHours, Day }
 
 // `category` is a position in the program's list of categories.
 pub data Work { day: Day, category: Size, hours: DailyHours }
@@ -9,10 +9,18 @@ pub data Class { day: Day, hours: DailyHours }
 // Both ends are days of leave. `to` is none until the apprentice's return is known.
 pub data Leave { from: Day, to: Day? }
 
+// The regular wages for the work done on the days from `from` through `to`.
+pub data Paycheck { from: Day, to: Day, amount: Amount } where from <= to
+
+// A negative amount is an overpayment that was recovered.
+pub data BackPay { day: Day, amount: Amount }
+
 pub data Apprentice {
   name: Text,
   start: Day,
   work: List<Work> = [],
   classes: List<Class> = [],
   leave: List<Leave> = [],
+  paychecks: List<Paycheck> = [],
+  back_pay: List<BackPay> = [],
 }
