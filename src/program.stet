@@ -1,16 +1,20 @@
 // What the apprenticeship program sets for everyone: its wage table, and its categories of work.
-import ./units { Rate, TotalHours }
+import csv
+import ./units { Months, Name, Rate, TotalHours }
 
-pub data Category { name: Text, cap: TotalHours }
+pub data Category { name: Name, cap: TotalHours }
+pub Category is csv.Csv { name as "category" }
 
 // The requirements are totals since the apprenticeship began, and not since the step before.
 pub data Step {
-  name: Text,
+  name: Name,
   rate: Rate,
   work_hours: TotalHours,
   class_hours: TotalHours,
-  months: Size,
+  months: Months,
 }
+
+pub Step is csv.Csv { name as "step" }
 
 pub fn Step.requires_nothing(self) -> Bool {
   @work_hours == 0 and @class_hours == 0 and @months == 0

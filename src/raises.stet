@@ -3,7 +3,7 @@ import time { Date }
 import ./apprentice { Apprentice }
 import ./program { Category, Step }
 import ./progress { attended_by, counted_by, served_before }
-import ./units { Day }
+import ./units { Day, Months }
 
 // The first day on which each of a step's requirements was met, or none if it hasn't been yet.
 pub data Milestones { work_hours: Day?, class_hours: Day?, months: Day? }
@@ -14,7 +14,7 @@ pub fn Milestones.reached(self) -> Day? { max(try @work_hours, max(try @class_ho
 // Returns how many days have to be served to make up `months`: those from the start to the same
 // date that many months on. So each day of leave puts that date off by one day. Returns none if the
 // date is beyond the end of the calendar.
-pub fn days_in_months(start: Day, months: Size) -> Int? {
+pub fn days_in_months(start: Day, months: Months) -> Int? {
   anniversary = try Date.from_day_number(start).plus_months(months)
   anniversary.day_number() - start
 }
