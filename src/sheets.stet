@@ -2,7 +2,15 @@
 import csv
 
 // Each of these is a file, whose name ends in .csv.
-pub type Sheet = wage_table | categories
+pub type Sheet =
+  | wage_table
+  | categories
+  | apprentices
+  | timesheets
+  | classes
+  | leave
+  | pay
+  | back_pay
 
 pub fn Sheet.file_name(self) -> Text { "{@name}.csv" }
 

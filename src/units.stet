@@ -9,7 +9,7 @@ pub type Months = Int where it >= 0, "can't be negative"
 pub type Name = Text where not it.is_blank(), "can't be blank"
 
 pub type Hours = Decimal(2)
-pub type DailyHours = Hours where 0 <= it <= 24
+pub type DailyHours = Hours where 0 <= it <= 24, "has to be from 0 to 24"
 pub type TotalHours = Hours where 0 <= it <= 1_000_000, "has to be from 0 to 1,000,000"
 
 pub type Usd = Decimal(2)

@@ -1,0 +1,139 @@
+// Gathers each apprentice's records from the sheets, and refuses any that can't be right.
+import csv
+import time { Date }
+import unicode
+import ./apprentice { Apprentice, BackPay, Class, Leave, Paycheck, Work }
+import ./program { Category }
+import ./sheets { Place, Problem, Sheets }
+import ./timesheets { Slot }
+import ./units { Amount, DailyHours, Day, Hours, Name }
+
+// The apprentices are keyed by `unicode.name_key`, and are in the order of apprentices.csv.
+pub type Roster { pub readonly apprentices: Map<Text, Apprentice>, today: Day }
+
+data ApprenticeRow is csv.Csv { apprentice: Name, start: Date }
+data ClassRow is csv.Csv { apprentice: Name, date: Date, hours: DailyHours }
+data LeaveRow is csv.Csv { apprentice: Name, from: Date, to: Date? }
+data PayRow is csv.Csv { apprentice: Name, from: Date, to: Date, amount: Amount }
+data BackPayRow is csv.Csv { apprentice: Name, date: Date, amount: Amount }
+
+pub fn read_roster(files: Sheets, categories: [Category], today: Day) -> Roster {
+  var roster = Roster { apprentices: Map(), today }
+  roster.add_apprentices(files)
+  roster.add_work(files, categories)
+  roster.add_classes(files)
+  roster.add_leave(files)
+  roster.add_paychecks(files)
+  roster.add_back_pay(files)
+  roster
+}
+
+pub fn Roster.find(self, name: Str) -> read Apprentice? { @apprentices.get(unicode.name_key(name)) }
+
+fn Roster.named(edit self, name: Str, place: Place) -> edit Apprentice fails Problem {
+  @apprentices.get(unicode.name_key(name))
+    else fail place.problem("{name} isn't in apprentices.csv")
+}
+
+// Returns the day of `date`, which has to be one from the apprentice's start through today.
+fn day_so_far(date: Date, apprentice: Apprentice, today: Day, place: Place) -> Day {
+  day = date.day_number()
+  if day < apprentice.start {
+    fail place.problem("{date} is before {apprentice.name} started")
+  }
+
+  if day > today { fail place.problem("{date} is after today") }
+  day
+}
+
+fn Roster.add_apprentices(edit self, files: Sheets) {
+  for row in sheets.rows<ApprenticeRow>(files, :apprentices) {
+    name = row.value.apprentice
+    if @find(name) is not none { fail row.place.problem("{name} is listed twice") }
+    @apprentices[unicode.name_key(name)] = Apprentice { name, start: row.value.start.day_number() }
+  }
+}
+
+fn Roster.add_work(edit self, files: Sheets, categories: [Category]) {
+  today = @today
+  category_keys = categories.map(category => unicode.name_key(category.name))
+  var lines = Map<Slot, Int>(), daily_totals = Map<(Text, Day), Hours>()
+  for entry in timesheets.read_entries(files) {
+    (slot, place) = (entry.slot, entry.place)
+    edit apprentice = @named(slot.apprentice, place)
+    day = day_so_far(slot.date, apprentice, today, place)
+    category = category_keys.find(slot.category)
+      else fail place.problem("{slot.category} isn't in categories.csv")
+    hours = DailyHours.of(entry.hours) else fail place.problem("hours: has to be from 0 to 24")
+
+    // A repeated row could be more hours, the same hours or a correction, so don't guess.
+    if lines.get(slot) is some(line) {
+      fail place.problem("line {line} has the same apprentice, date and category")
+    }
+
+    lines[slot] = place.line
+
+    edit total = daily_totals.get_or_insert((slot.apprentice, day), 0)
+    total += hours
+    if total > 24 {
+      fail place.problem("{apprentice.name} has more than 24 hours on {slot.date}")
+    }
+
+    apprentice.work.push(Work { day, category, hours })
+  }
+}
+
+fn Roster.add_classes(edit self, files: Sheets) {
+  today = @today
+  var lines = Map<(Text, Day), Int>()
+  for row in sheets.rows<ClassRow>(files, :classes) {
+    edit apprentice = @named(row.value.apprentice, row.place)
+    day = day_so_far(row.value.date, apprentice, today, row.place)
+    if lines.get((apprentice.name, day)) is some(line) {
+      fail row.place.problem("line {line} has the same apprentice and date")
+    }
+
+    lines[(apprentice.name, day)] = row.place.line
+    apprentice.classes.push(Class { day, hours: row.value.hours })
+  }
+}
+
+fn Roster.add_leave(edit self, files: Sheets) {
+  for row in sheets.rows<LeaveRow>(files, :leave) {
+    LeaveRow { apprentice: name, from, to } = row.value
+    if to is some(last) and last < from {
+      fail row.place.problem("the leave ends before it begins")
+    }
+
+    edit apprentice = @named(name, row.place)
+    apprentice.leave.push(Leave { from: from.day_number(), to: to.map(last => last.day_number()) })
+  }
+}
+
+fn Roster.add_paychecks(edit self, files: Sheets) {
+  today = @today
+  for row in sheets.rows<PayRow>(files, :pay).sorted_by(each_row => each_row.value.from) {
+    edit apprentice = @named(row.value.apprentice, row.place)
+    from = row.value.from.day_number()
+    to = day_so_far(row.value.to, apprentice, today, row.place)
+    if to < from {
+      fail row.place.problem("the pay period ends before it begins")
+    }
+
+    if row.value.amount < 0 { fail row.place.problem("amount: can't be negative") }
+    if apprentice.paychecks.last() is some(previous) and from <= previous.to {
+      fail row.place.problem("{row.value.from} is in another of {apprentice.name}'s pay periods")
+    }
+
+    apprentice.paychecks.push(Paycheck { from, to, amount: row.value.amount })
+  }
+}
+
+// Back pay counts whatever its date. If a check that's dated next payday were left out, it would be
+// owed again in the meantime.
+fn Roster.add_back_pay(edit self, files: Sheets) {
+  for row in sheets.rows<BackPayRow>(files, :back_pay) {
+    edit apprentice = @named(row.value.apprentice, row.place)
+    apprentice.back_pay.push(BackPay { day: row.value.date.day_number(), amount: row.value.amount })
+  }
+}

@@ -1,0 +1,85 @@
+import ./helpers { day, sheets_with }
+import ./sheets { Sheet }
+
+const categories: List<Category> = [
+  Category { name: "Wiring", cap: 10 },
+  Category { name: "Blueprints", cap: 10 },
+]
+
+fn read(rows: [(Sheet, Text)]) -> Roster {
+  files = sheets_with([(Sheet.apprentices, "Ana,2026-01-05")] + rows)
+  read_roster(files, categories, day("2026-06-30"))
+}
+
+fn refusal(sheet: Sheet, rows: Str) -> Text {
+  _ = read([(sheet, rows)]) catch problem { return "{problem}" }
+  "accepted"
+}
+
+test "each record goes to its apprentice, however the name is capitalized" {
+  roster = read([
+    (:apprentices, "Bo,2027-01-01"),
+    (:timesheets, "ANA, 2026-01-05, blueprints, 7.5"),
+    (:classes, "ana,2026-06-30,3"),
+    (:leave, "Ana,2026-02-01,2026-02-01\nAna,2026-08-01,"),
+    (:pay, "Ana,2026-01-08,2026-01-14,0\nAna,2026-01-01,2026-01-07,150"),
+    (:back_pay, "Ana,2026-07-03,-12.50"),
+  ])
+
+  expect roster.find("bo") == Apprentice { name: "Bo", start: day("2027-01-01") }
+  expect roster.find("Ana") == Apprentice {
+    name: "Ana",
+    start: day("2026-01-05"),
+    work: [Work { day: day("2026-01-05"), category: 1, hours: 7.5 }],
+    classes: [Class { day: day("2026-06-30"), hours: 3 }],
+    leave: [
+      Leave { from: day("2026-02-01"), to: day("2026-02-01") },
+      Leave { from: day("2026-08-01"), to: none },
+    ],
+    paychecks: [
+      Paycheck { from: day("2026-01-01"), to: day("2026-01-07"), amount: 150 },
+      Paycheck { from: day("2026-01-08"), to: day("2026-01-14"), amount: 0 },
+    ],
+    back_pay: [BackPay { day: day("2026-07-03"), amount: -12.50 }],
+  }
+}
+
+test "a timesheet that can't be right is refused" {
+  expect refusal(:timesheets, "al,2026-01-05,wiring,8")
+    == "timesheets.csv, line 2: al isn't in apprentices.csv"
+  expect refusal(:timesheets, "Ana,2026-01-05,wirng,8")
+    == "timesheets.csv, line 2: wirng isn't in categories.csv"
+  expect refusal(:timesheets, "Ana,2026-01-04,wiring,8")
+    == "timesheets.csv, line 2: 2026-01-04 is before Ana started"
+  expect refusal(:timesheets, "Ana,2026-07-01,wiring,8")
+    == "timesheets.csv, line 2: 2026-07-01 is after today"
+  expect refusal(:timesheets, "Ana,2026-01-05,wiring," + each("-1", "24.01"))
+    == "timesheets.csv, line 2: hours: has to be from 0 to 24"
+  expect refusal(:timesheets, "Ana,2026-01-05,wiring,8\nana,2026-01-05,Wiring,6")
+    == "timesheets.csv, line 3: line 2 has the same apprentice, date and category"
+  expect refusal(:timesheets, "Ana,2026-01-05,wiring,20\nAna,2026-01-05,blueprints,4") == "accepted"
+  expect refusal(:timesheets, "Ana,2026-01-05,wiring,20\nAna,2026-01-05,blueprints,4.01")
+    == "timesheets.csv, line 3: Ana has more than 24 hours on 2026-01-05"
+}
+
+test "other records that can't be right are refused" {
+  expect refusal(:apprentices, "ANA,2026-02-01") == "apprentices.csv, line 3: ANA is listed twice"
+  expect refusal(:classes, "Ana,2026-01-04,3")
+    == "classes.csv, line 2: 2026-01-04 is before Ana started"
+  expect refusal(:classes, "Ana,2026-01-05,25")
+    == "classes.csv, line 2: hours: has to be from 0 to 24"
+  expect refusal(:classes, "Ana,2026-01-05,3\nAna,2026-01-05,3")
+    == "classes.csv, line 3: line 2 has the same apprentice and date"
+  expect refusal(:leave, "Ana,2026-02-02,2026-02-01")
+    == "leave.csv, line 2: the leave ends before it begins"
+  expect refusal(:pay, "Ana,2026-02-02,2026-02-01,9")
+    == "pay.csv, line 2: the pay period ends before it begins"
+  expect refusal(:pay, "Ana,2026-06-25,2026-07-01,9")
+    == "pay.csv, line 2: 2026-07-01 is after today"
+  expect refusal(:pay, "Ana,2026-02-01,2026-02-07,-9")
+    == "pay.csv, line 2: amount: can't be negative"
+  expect refusal(:pay, "Ana,2026-02-07,2026-02-13,9\nAna,2026-02-01,2026-02-07,9")
+    == "pay.csv, line 2: 2026-02-07 is in another of Ana's pay periods"
+  expect refusal(:back_pay, "Al,2026-02-01,9")
+    == "back_pay.csv, line 2: Al isn't in apprentices.csv"
+}
