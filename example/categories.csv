@@ -1,0 +1,3 @@
+category,cap
+wiring,60
+blueprint reading,30
