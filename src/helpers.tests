@@ -12,6 +12,7 @@ table heading(sheet: Sheet) -> Str {
   :categories  => "category,cap"
   :apprentices => "apprentice,start"
   :timesheets  => "apprentice,date,category,hours"
+  :corrections => "apprentice,date,category,hours,corrected_on"
   :classes     => "apprentice,date,hours"
   :leave       => "apprentice,from,to"
   :pay         => "apprentice,from,to,amount"

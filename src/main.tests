@@ -41,6 +41,48 @@ test "the example's raises and back pay" with scenarios {
   })
 }
 
+// Returns Ben's back pay: earned, wages paid, issued, owed, overpaid and awaiting payroll.
+fn bens_pay() -> Text {
+  report = run_command(command).stdout
+  line =
+    report.lines().last_where(each_line => each_line.starts_with("Ben")) else panic("Ben is listed")
+  line.words().list()[1..].join(" ")
+}
+
+test "a correction moves a raise, and back pay that was issued is never owed again" with scenarios {
+  with_example(() => {
+    add_row("corrections.csv", "Ben,2026-02-03,wiring,8,2026-03-20")
+    expect run_command(command).stdout.contains("Ben         2     22.00  2026-02-05")
+    expect bens_pay() == "1,196.00 1,080.00 32.00 84.00 0.00 0.00"
+
+    add_row("back_pay.csv", "Ben,2026-04-10,84.00")
+    expect bens_pay() == "1,196.00 1,080.00 116.00 0.00 0.00 0.00"
+
+    // The correction turns out to be wrong, and is then found to be right after all.
+    add_row("corrections.csv", "Ben,2026-02-03,wiring,4,2026-04-01")
+    expect bens_pay() == "1,112.00 1,080.00 116.00 0.00 84.00 0.00"
+    add_row("corrections.csv", "Ben,2026-02-03,wiring,8,2026-04-02")
+    expect bens_pay() == "1,196.00 1,080.00 116.00 0.00 0.00 0.00"
+  })
+}
+
+test "an entry that would be refused leaves no trace once it's corrected" with scenarios {
+  (wrong, correction) = each(
+    ("Ana,2026-01-06,wiring,80", "Ana,2026-01-06,wiring,0"),
+    ("Ana,2062-01-06,wiring,8", "Ana,2062-01-06,wiring,0"),
+    ("Anna,2026-01-06,wirng,8", "Anna,2026-01-06,wirng,0"),
+    ("Ana,2026-01-05,wiring,8", "Ana,2026-01-05,wiring,8"),
+  )
+
+  with_example(() => {
+    right = run_command(command)
+    add_row("timesheets.csv", wrong)
+    expect run_command(command).exit_code == 1
+    add_row("corrections.csv", "{correction},2026-03-20")
+    expect run_command(command) == right
+  })
+}
+
 test "a mistake in the records stops the report" with scenarios {
   with_example(() => {
     add_row("back_pay.csv", "Anna,2026-04-01,48.00")

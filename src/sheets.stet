@@ -7,6 +7,7 @@ pub type Sheet =
   | categories
   | apprentices
   | timesheets
+  | corrections
   | classes
   | leave
   | pay

@@ -1,9 +1,10 @@
-// Reads timesheets.csv.
+// Reads the timesheets and applies their corrections. That happens before any entry is checked or
+// counted, so the rest of the program never sees what a correction replaced.
 import csv
 import time { Date }
 import unicode
 import ./sheets { Place, Sheets }
-import ./units { Hours, Name }
+import ./units { Day, Hours, Name }
 
 // What an entry is for. The names are in the form in which they're compared.
 pub data Slot { apprentice: Text, date: Date, category: Text }
@@ -11,7 +12,18 @@ pub data Slot { apprentice: Text, date: Date, category: Text }
 // Nothing in an entry has been checked yet, beyond its form.
 pub data Entry { slot: Slot, hours: Hours, place: Place }
 
+// `entry` takes the place of whatever was in its slot.
+data Correction { entry: Entry, made: Day }
+
 data TimesheetRow is csv.Csv { apprentice: Name, date: Date, category: Name, hours: Hours }
+
+data CorrectionRow is csv.Csv {
+  apprentice: Name,
+  date: Date,
+  category: Name,
+  hours: Hours,
+  corrected_on: Date,
+}
 
 // An entry of no hours is the same as no entry, so those are left out.
 pub fn read_entries(files: Sheets) -> List<Entry> {
@@ -21,9 +33,84 @@ pub fn read_entries(files: Sheets) -> List<Entry> {
     place: row.place,
   })
 
-  entries.filter(entry => entry.hours != 0)
+  corrected(entries, read_corrections(files)).filter(entry => entry.hours != 0)
+}
+
+fn read_corrections(files: Sheets) -> List<Correction> {
+  var corrections = List<Correction>(), lines = Map<(Slot, Day), Int>()
+  for row in sheets.rows<CorrectionRow>(files, :corrections) {
+    CorrectionRow { apprentice, date, category, hours, corrected_on } = row.value
+    entry = Entry { slot: slot(apprentice, date, category), hours, place: row.place }
+    made = corrected_on.day_number()
+
+    // The order of the rows can't settle a tie, since sorting the sheet would then change wages.
+    if lines.get((entry.slot, made)) is some(line) {
+      fail row.place.problem(
+        "line {line} corrects the same entry on the same day, so keep just one"
+      )
+    }
+
+    lines[(entry.slot, made)] = row.place.line
+    corrections.push(Correction { entry, made })
+  }
+
+  corrections
 }
 
 fn slot(apprentice: Str, date: Date, category: Str) -> Slot {
   Slot { apprentice: unicode.name_key(apprentice), date, category: unicode.name_key(category) }
+}
+
+spec fn is_corrected(corrections: [Correction], at: Slot) -> Bool {
+  any correction in corrections { correction.entry.slot == at }
+}
+
+spec fn is_latest(corrections: [Correction], correction: Correction) -> Bool {
+  corrections.has(correction) and every other in corrections {
+    if other.entry.slot == correction.entry.slot { other.made <= correction.made }
+  }
+}
+
+fn corrected(entries: [Entry], corrections: [Correction]) -> List<Entry> {
+  // An entry that nobody corrected is kept, and a slot that was corrected has its latest
+  // correction.
+  claim every entry in entries { is_corrected(corrections, entry.slot) or result.has(entry) }
+  claim every correction in corrections {
+    any entry in result { entry.slot == correction.entry.slot }
+  }
+
+  claim every entry in result {
+    if is_corrected(corrections, entry.slot) {
+      any correction in corrections {
+        correction.entry == entry and is_latest(corrections, correction)
+      }
+    } else {
+      entries.has(entry)
+    }
+  }
+
+  latest = latest_by_slot(corrections)
+  entries.filter(entry => not latest.has(entry.slot))
+    + latest.values().map(correction => correction.entry)
+}
+
+fn latest_by_slot(corrections: [Correction]) -> Map<Slot, Correction> {
+  claim every correction in corrections { result.has(correction.entry.slot) }
+  claim every at, correction in result {
+    correction.entry.slot == at and is_latest(corrections, correction)
+  }
+
+  var latest = Map<Slot, Correction>()
+  for done, correction in corrections {
+    invariant every earlier in corrections[..done] {
+      latest.get(earlier.entry.slot) is some(kept) and earlier.made <= kept.made
+    }
+
+    invariant every at, kept in latest { kept.entry.slot == at and corrections.has(kept) }
+
+    if latest.get(correction.entry.slot) is some(kept) and kept.made > correction.made { continue }
+    latest[correction.entry.slot] = correction
+  }
+
+  latest
 }

@@ -1,0 +1,1 @@
+apprentice,date,category,hours,corrected_on

@@ -1,0 +1,29 @@
+import ./helpers { sheets_with }
+
+fn read(timesheets: Str, corrections: Str) -> List<Text> {
+  entries = read_entries(sheets_with([(:timesheets, timesheets), (:corrections, corrections)]))
+  entries.map(entry => "{entry.slot.date} {entry.slot.category} {entry.hours}")
+}
+
+const two_days = "Ana,2026-01-05,wiring,8\nAna,2026-01-06,wiring,8"
+
+test "a correction changes, removes or adds an entry" {
+  expect read(two_days, "ANA,2026-01-06,Wiring,6,2026-03-01")
+    == ["2026-01-05 wiring 8.00", "2026-01-06 wiring 6.00"]
+  expect read(two_days, "Ana,2026-01-06,wiring,0,2026-03-01") == ["2026-01-05 wiring 8.00"]
+  expect read(two_days, "Ana,2026-01-06,safety,1,2026-03-01")
+    == ["2026-01-05 wiring 8.00", "2026-01-06 wiring 8.00", "2026-01-06 safety 1.00"]
+}
+
+test "the latest correction stands, wherever it is in the file" {
+  (early, late) = ("Ana,2026-01-05,wiring,0,2026-03-01", "Ana,2026-01-05,wiring,7,2026-03-02")
+  expect read("Ana,2026-01-05,wiring,8", each("{early}\n{late}", "{late}\n{early}"))
+    == ["2026-01-05 wiring 7.00"]
+}
+
+test "two corrections of an entry on one day are refused" {
+  expect read(
+    two_days,
+    "Ana,2026-01-05,wiring,6,2026-03-01\nAna,2026-01-05,wiring,7,2026-03-01",
+  ) fails sheets.Problem { place: Place { sheet: :corrections, line: 3 }, .. }
+}
