@@ -7,16 +7,20 @@ import zone
 import ./read_program { read_program }
 import ./roster { read_roster }
 import ./sheets { Sheet, Sheets }
+import ./statement { statement }
 import ./summary { summary }
 import ./units { Day }
 
 // Works out when apprentices earned each raise, and how much back pay they're owed.
 data Options {
-  folder: cli.File,  // the folder of CSV files
-  today: Date?,      // today's date, as YYYY-MM-DD, in place of the computer's
+  folder: cli.File,   // the folder of CSV files
+  apprentice: Text?,  // show how one apprentice's dates and amounts came about
+  today: Date?,       // today's date, as YYYY-MM-DD, in place of the computer's
 }
 
-Options is cli.Cli { folder as "FOLDER", today as "--today DATE" }
+Options is cli.Cli {
+  folder as "FOLDER", apprentice as "--apprentice NAME", today as "--today DATE"
+}
 
 // Every file has to be there. If a misnamed back_pay.csv were taken as empty, all that it lists
 // would be owed again.
@@ -28,10 +32,14 @@ fn load(folder: Path) -> Sheets {
 
 fn local_date() -> Date { zone.local(system.time_zone()).to_local(Clock.now()).date }
 
-fn report(files: Sheets, today: Day) -> Text {
+type UnknownApprentice { name: Text }
+
+fn report(files: Sheets, only: Text?, today: Day) -> Text {
   program = read_program(files)
   everyone = read_roster(files, program.categories, today)
-  summary(program, everyone.apprentices.values(), today)
+  name = only else return summary(program, everyone.apprentices.values(), today)
+  apprentice = everyone.find(name) else fail UnknownApprentice { name }
+  statement(program, apprentice, today)
 }
 
 fn complain(exit_code: u8, message: Str) -> u8 {
@@ -42,7 +50,13 @@ fn main() -> u8 {
   options = cli.read<Options>("wagestep") catch e { return cli.report(e) }
   today = (options.today else local_date()) catch e { return complain(2, "{e}") }
   files = load(options.folder.path()) catch e { return complain(2, "{e.unquoted()}") }
-  text = report(files, today.day_number()) catch problem { return complain(1, "{problem}") }
+  text = report(files, options.apprentice, today.day_number()) catch e {
+    return match e {
+      sheets.Problem(problem) => complain(1, "{problem}")
+      UnknownApprentice(unknown) => complain(2, "{unknown.name} isn't in apprentices.csv")
+    }
+  }
+
   io.with_stdout(print => print(text)) catch e { return complain(3, "output was lost: {e}") }
   0
 }

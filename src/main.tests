@@ -41,6 +41,65 @@ test "the example's raises and back pay" with scenarios {
   })
 }
 
+test "one apprentice's statement" with scenarios {
+  expected = """
+    Ana, started 2026-01-05, as of 2026-04-03
+
+    Step   Rate  From        Work hours met  Class hours met  Months met
+    1     20.00  2026-01-05  2026-01-05      2026-01-05       2026-01-05
+    2     22.00  2026-02-10  2026-01-27      2026-01-22       2026-02-10
+    3     25.00  not yet     4.00 to go      3.00 to go       37 days to go
+
+    Category           Worked    Cap  Counted
+    wiring              76.00  60.00    60.00
+    blueprint reading   16.00  30.00    16.00
+
+    Leave from  To
+    2026-01-28  2026-02-01
+
+    Pay from    To          Hours  Earned    Paid  Difference
+    2026-01-01  2026-01-31  40.00  800.00  800.00        0.00
+    2026-02-01  2026-02-28  32.00  688.00  640.00       48.00
+    2026-03-01  2026-03-31  16.00  352.00  352.00        0.00
+
+    Earned            1,840.00
+    Wages paid        1,792.00
+    Back pay issued       0.00
+    Back pay owed        48.00
+    Awaiting payroll     88.00  for 4.00 hours since 2026-04-01
+
+    """
+
+  with_example(() => {
+    expect run_command("{command} --apprentice ana") == CommandResult { stdout: expected }
+    expect run_command("{command} --apprentice Al")
+      == CommandResult { exit_code: 2, stderr: "wagestep: Al isn't in apprentices.csv\n" }
+  })
+}
+
+test "a statement shows a missed paycheck, open leave and an overpayment" with scenarios {
+  with_example(() => {
+    add_row("timesheets.csv", "Cy,2026-03-02,wiring,1")
+    add_row("pay.csv", "Cy,2026-03-16,2026-03-31,0")
+    add_row("back_pay.csv", "Cy,2026-04-01,-5")
+    lines = run_command("{command} --apprentice Cy").stdout
+      .lines()
+      .map(line => line.words().list().join(" "))
+    expect lines.has("2026-02-16 no end yet")
+    expect lines.has("2026-03-01 2026-03-15 1.00 20.00 no paycheck 20.00")
+    expect lines.has("2026-04-01 -5.00")
+    expect lines.last_items(2) == ["Back pay owed 0.00", "Overpaid 7.00"]
+  })
+}
+
+test "an apprentice who hasn't started has reached no step" with scenarios {
+  with_example(() => {
+    add_row("apprentices.csv", "Di,2026-04-04")
+    expect run_command(command).stdout.count("\nDi ") == 1
+    expect run_command("{command} --apprentice Di").stdout.count("not yet") == 3
+  })
+}
+
 // Returns Ben's back pay: earned, wages paid, issued, owed, overpaid and awaiting payroll.
 fn bens_pay() -> Text {
   report = run_command(command).stdout
