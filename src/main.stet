@@ -10,6 +10,7 @@ import ./sheets { Sheet, Sheets }
 import ./statement { statement }
 import ./summary { summary }
 import ./units { Day }
+import ./warnings { warnings }
 
 // Works out when apprentices earned each raise, and how much back pay they're owed.
 data Options {
@@ -37,9 +38,13 @@ type UnknownApprentice { name: Text }
 fn report(files: Sheets, only: Text?, today: Day) -> Text {
   program = read_program(files)
   everyone = read_roster(files, program.categories, today)
-  name = only else return summary(program, everyone.apprentices.values(), today)
-  apprentice = everyone.find(name) else fail UnknownApprentice { name }
-  statement(program, apprentice, today)
+  if only is some(name) {
+    apprentice = everyone.find(name) else fail UnknownApprentice { name }
+    return statement(program, apprentice, today) + warnings([apprentice])
+  }
+
+  apprentices = everyone.apprentices.values()
+  summary(program, apprentices, today) + warnings(apprentices)
 }
 
 fn complain(exit_code: u8, message: Str) -> u8 {

@@ -88,7 +88,22 @@ test "a statement shows a missed paycheck, open leave and an overpayment" with s
     expect lines.has("2026-02-16 no end yet")
     expect lines.has("2026-03-01 2026-03-15 1.00 20.00 no paycheck 20.00")
     expect lines.has("2026-04-01 -5.00")
-    expect lines.last_items(2) == ["Back pay owed 0.00", "Overpaid 7.00"]
+    expect lines.last_items(5) == [
+      "Back pay owed 0.00",
+      "Overpaid 7.00",
+      "",
+      "To check",
+      "Cy has work during leave, first on 2026-03-02.",
+    ]
+  })
+}
+
+test "work during leave is paid, and pointed out" with scenarios {
+  with_example(() => {
+    add_row("timesheets.csv", "Cy,2026-02-20,wiring,1\nCy,2026-02-16,wiring,1")
+    report = run_command(command).stdout
+    expect report.contains("Cy            360.00")
+    expect report.ends_with("\n\nTo check\nCy has work during leave, first on 2026-02-16.\n")
   })
 }
 
