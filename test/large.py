@@ -1,0 +1,58 @@
+#!/usr/bin/env python3
+"""Runs the built program, $PROGRAM, on four years of full-time records for many apprentices.
+
+An argument sets how many. Each has the same history, whose dates and amounts follow from the
+constants below, and payroll has paid them all the starting rate throughout.
+"""
+import os
+import subprocess
+import sys
+from datetime import date, timedelta
+
+COUNT = int(sys.argv[1]) if len(sys.argv) > 1 else 200
+START = date(2022, 1, 3)  # a Monday
+WEEKS = 208
+STEPS = 8  # Each takes 25 more weeks of work, and pays 2.00 more.
+
+names = [f"A{number}" for number in range(COUNT)]
+mondays = [START + timedelta(weeks=week) for week in range(WEEKS)]
+workdays = [monday + timedelta(days=day) for monday in mondays for day in range(5)]
+
+
+def write(name, heading, rows):
+    with open(f"{name}.csv", "w") as file:
+        file.write(heading + "\n")
+        file.writelines(row + "\n" for row in rows)
+
+
+write("wage_table", "step,rate,work_hours,class_hours,months",
+      (f"{step + 1},{20 + 2 * step},{1000 * step},{50 * step},{5 * step}" for step in range(STEPS)))
+write("categories", "category,cap", (f"c{category},1000" for category in range(10)))
+write("apprentices", "apprentice,start", (f"{name},{START}" for name in names))
+
+# Mondays are entered an hour short in one category, and corrected.
+write("timesheets", "apprentice,date,category,hours",
+      (f"{name},{day},c{day.weekday() * 2 + half},{3 if day.weekday() == half == 0 else 4}"
+       for day in workdays for name in names for half in range(2)))
+write("corrections", "apprentice,date,category,hours,corrected_on",
+      (f"{name},{monday},c0,4,2026-01-02" for monday in mondays for name in names))
+write("classes", "apprentice,date,hours",
+      (f"{name},{monday},3" for monday in mondays for name in names))
+write("leave", "apprentice,from,to", (f"{name},2022-01-08,2022-01-09" for name in names))
+write("pay", "apprentice,from,to,amount",
+      (f"{name},{monday},{monday + timedelta(days=6)},800" for monday in mondays for name in names))
+write("back_pay", "apprentice,date,amount", (f"{name},2025-01-01,1000" for name in names))
+
+report = subprocess.run([os.environ["PROGRAM"], ".", "--today", "2026-01-05"],
+                        check=True, capture_output=True, text=True).stdout
+lines = [line.split() for line in report.replace(",", "").splitlines()]
+
+# Each 1,000 hours are complete on a 125th workday, and the other requirements come sooner.
+raises = [workdays[125 * step - 1] for step in range(1, STEPS)]
+earned = sum(8 * (20 + 2 * sum(day >= raised for raised in raises)) for day in workdays)
+amounts = [earned, 800 * WEEKS, 1000, earned - 800 * WEEKS - 1000, 0, 0]
+
+assert lines[2:2 + COUNT * STEPS] == [
+    [name, str(step + 1), f"{20 + 2 * step}.00", str(day)]
+    for name in names for step, day in enumerate([START] + raises)]
+assert lines[-1] == ["Total"] + [f"{amount * COUNT}.00" for amount in amounts], lines[-1]
