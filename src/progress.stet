@@ -104,3 +104,23 @@ pub proof fn days_served_never_fall(start: Int, leave: [Leave]) {
     }
   }
 }
+
+// Once a category is full, more work in it changes nothing on any day.
+pub proof fn work_beyond_a_cap_never_counts(
+  categories: [Category],
+  work: [Work],
+  extra: Work,
+  day: Int,
+) {
+  require extra.category < categories.size
+  require worked_by(work, extra.category, extra.day) >= categories[extra.category].cap.units
+
+  claim counted_by(categories, work + [extra], day) == counted_by(categories, work, day)
+}
+
+// However the leave overlaps other leave, no time is served from its first day through its last.
+pub proof fn leave_is_never_served(start: Int, leave: [Leave], period: Leave, day: Int) {
+  require leave.has(period), period.from <= day, period.to is not some(to) or day <= to
+
+  claim served_before(start, leave, day + 1) == served_before(start, leave, period.from)
+}
