@@ -59,6 +59,7 @@ fn work_hours_met(categories: [Category], step: Step, apprentice: Apprentice, to
       == (result is some(met) and met <= day)
   }
 
+  // Hours that are enough on one day are enough on every later day, as `first_day` needs.
   proof progress.counted_hours_never_fall(categories, apprentice.work)
   first_day(apprentice.start, today, day => {
     progress.counted_hours(categories, apprentice.work, day) >= step.work_hours
@@ -72,6 +73,7 @@ fn class_hours_met(step: Step, apprentice: Apprentice, today: Day) -> Day? {
       == (result is some(met) and met <= day)
   }
 
+  // The search relies on classroom hours only adding up.
   proof progress.class_hours_never_fall(apprentice.classes)
   first_day(apprentice.start, today, day => {
     progress.class_hours(apprentice.classes, day) >= step.class_hours
@@ -86,6 +88,7 @@ fn months_met(step: Step, apprentice: Apprentice, today: Day) -> Day? {
       == (result is some(met) and met <= day)
   }
 
+  // The search relies on leave only pausing the count of days, and never taking any back.
   proof progress.days_served_never_fall(apprentice.start, apprentice.leave)
   needed = try days_in_months(apprentice.start, step.months)
   first_day(apprentice.start, today, day => progress.days_served(apprentice, day) >= needed)
