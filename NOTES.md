@@ -22,3 +22,22 @@
 5. Once my timesheet is corrected, my dates and amounts are what they'd be had it always been right.
 6. My back pay is what I earned less what I was paid, and back pay that was issued is never owed again.
 7. A record that can't be understood stops the report. It's never skipped or guessed at.
+
+## Other rules
+- Headings may be in any order or case, and extra columns are ignored. Files are UTF-8.
+- Names of apprentices, categories and steps match whatever their case.
+- Only the wage table's rows have to be in order. No step may pay or require less than the one before,
+  or require more work hours than the caps add up to.
+- A second timesheet row for an apprentice, date and category is refused, as is a second class row for
+  an apprentice and date, and a second correction of one entry with the same `corrected_on`.
+- Work, a class or the end of a pay period is refused if it's before the apprentice's start or after
+  today. So `--today` can't look back to a date before the latest record.
+- More than 24 hours of work, or of class, in a day is refused.
+- Timesheets are checked after corrections, so a correction also mends an entry that would be refused,
+  as long as its cells can be read. An entry of 0 hours is ignored.
+- Corrections and back pay count whatever their dates, even future ones.
+- One apprentice's pay periods can't overlap, and wages can't be negative. Work before or between pay
+  periods is owed in full, and each such gap is rounded like a period.
+- Leave may overlap other leave, or lie in the future. Work and classes during leave still count, so a
+  raise can fall during leave. The report ends by pointing out such work.
+- A rate, a cap or a required number of hours can be up to 1,000,000, and a payment up to 10,000,000.
