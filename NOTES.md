@@ -1,17 +1,7 @@
 # Notes
 
 ## Open questions about the spec
-- **Is there overtime?** The spec gives one rate for each step, so every hour earns that rate. An
-  overtime premium that's left in the pay records would look like an overpayment, and could hide
-  back pay.
-- **Are classroom hours paid?** Here they count toward raises and earn nothing. A program that pays
-  for them can also put them on the timesheet, in a category whose cap is 0.
-- **Is work that payroll hasn't reached yet back pay?** Here it isn't, since the next paycheck would
-  pay it a second time. It's shown beside the back pay, as awaiting payroll.
-- **May an overpayment in one pay period offset a shortfall in another?** Here it does, because the
-  spec defines back pay as what was earned less what was paid. Local wage law may say otherwise.
-- **Does the wage table change over the years?** Here one table covers all dates, so editing a rate
-  changes what was earned in the past too.
+None.
 
 ## Rules that must always hold
 1. I get each raise on the first day that I have its work hours, its classroom hours and its months,
@@ -24,6 +14,12 @@
 7. A record that can't be understood stops the report. It's never skipped or guessed at.
 
 ## Other rules
+- There's no overtime, so every hour earns its step's rate. An overtime premium that's left in the pay
+  records looks like an overpayment, and can hide back pay.
+- Classroom hours count toward raises and earn nothing. A program that pays for them can also put them
+  on the timesheet, in a category whose cap is 0.
+- An apprentice's overpayment in one pay period offsets their own shortfall in another.
+- One wage table covers all dates, so editing a rate changes what was earned in the past too.
 - Headings may be in any order or case, and extra columns are ignored. Files are UTF-8.
 - Names of apprentices, categories and steps match whatever their case.
 - Only the wage table's rows have to be in order. No step may pay or require less than the one before,
