@@ -1,5 +1,6 @@
 // These tests run the real main on a simulated machine, which has a copy of example/.
 import server/scenarios { CommandResult, read_file, run_command, write_file }
+import ./helpers { sheets_with }
 
 const example = embed "../example/"
 
@@ -154,6 +155,152 @@ test "an entry that would be refused leaves no trace once it's corrected" with s
     expect run_command(command).exit_code == 1
     add_row("corrections.csv", "{correction},2026-03-20")
     expect run_command(command) == right
+  })
+}
+
+test "a mistyped correction of 0 hours stops the report, so no day is paid twice" with scenarios {
+  (old_entry, complaint) = each(
+    ("Ana,2026-02-10,wirng", "wirng isn't in categories.csv"),
+    ("Anna,2026-02-10,wiring", "Anna isn't in apprentices.csv"),
+  )
+
+  with_example(() => {
+    add_row("corrections.csv", "{old_entry},0,2026-03-01")
+    add_row("corrections.csv", "Ana,2026-02-10,blueprint reading,8,2026-03-01")
+    expect run_command(command + each("", " --apprentice Ben"))
+      == CommandResult { exit_code: 1, stderr: "wagestep: corrections.csv, line 2: {complaint}\n" }
+  })
+}
+
+const small_program: List<(Sheet, Text)> = [
+  (:wage_table, "1,20.00,0,0,0\n2,22.00,24,0,0"),
+  (:categories, "wiring,60\nconduit,30"),
+  (:apprentices, "Ana,2026-01-05\nBen,2026-01-05"),
+  (:pay, "Ana,2026-01-01,2026-01-31,480.00\nBen,2026-01-01,2026-01-31,160.00"),
+]
+
+// Runs the command on a small program in which Ana has just reached step 2, with `rows` added.
+fn run_small(rows: [(Sheet, Text)], options: Str = "") -> CommandResult {
+  work: List<(Sheet, Text)> = [
+    (:timesheets, "Ana,2026-01-05,wiring,8\nAna,2026-01-06,wiring,8\nAna,2026-01-07,wiring,8"),
+    (:timesheets, "Ben,2026-01-05,conduit,8"),
+  ]
+
+  for sheet, text in sheets_with(small_program + work + rows) {
+    write_file("records/{sheet.file_name()}", text)
+  }
+
+  run_command("records --today 2026-04-03{options}")
+}
+
+const small_report = """
+  Steps reached by 2026-04-03
+  Apprentice  Step   Rate  From
+  Ana         1     20.00  2026-01-05
+  Ana         2     22.00  2026-01-07
+  Ben         1     20.00  2026-01-05
+
+  Back pay
+  Apprentice  Earned  Wages paid  Back pay issued   Owed  Overpaid  Awaiting payroll
+  Ana         496.00      480.00             0.00  16.00      0.00              0.00
+  Ben         160.00      160.00             0.00   0.00      0.00              0.00
+  Total       656.00      640.00             0.00  16.00      0.00              0.00
+
+  """
+
+test "a correction of 0 hours with a wrong date is pointed out" with scenarios {
+  date = each("2026-01-08", "2025-01-07", "2062-01-07")
+  warning = "Ana's correction on line 2 of corrections.csv has nothing to remove."
+  scenarios.run(main, autostart: false, () => {
+    expect run_small([(:corrections, "ANA,{date},wiring,0,2026-03-01")])
+      == CommandResult { stdout: "{small_report}\nTo check\n{warning}\n" }
+  })
+}
+
+test "a correction of 0 hours removes a misspelled row or earlier correction" with scenarios {
+  without_anas_third_day = """
+    Steps reached by 2026-04-03
+    Apprentice  Step   Rate  From
+    Ana         1     20.00  2026-01-05
+    Ben         1     20.00  2026-01-05
+
+    Back pay
+    Apprentice  Earned  Wages paid  Back pay issued  Owed  Overpaid  Awaiting payroll
+    Ana         320.00      480.00             0.00  0.00    160.00              0.00
+    Ben         160.00      160.00             0.00  0.00      0.00              0.00
+    Total       480.00      640.00             0.00  0.00    160.00              0.00
+
+    """
+
+  scenarios.run(main, autostart: false, () => {
+    expect run_small([
+      (:timesheets, "Anna,2026-01-08,wirng,8"),
+      (:corrections, "Anna,2026-01-08,wirng,0,2026-03-01"),
+    ]) == CommandResult { stdout: small_report }
+
+    expect run_small([
+      (:corrections, "Ana,2026-01-08,wirng,0,2026-03-02"),
+      (:corrections, "Ana,2026-01-08,wirng,8,2026-03-01"),
+      (:corrections, "Ana,2026-01-07,wiring,0,2026-03-01"),
+    ]) == CommandResult { stdout: without_anas_third_day }
+  })
+}
+
+test "corrections to check follow work during leave, in their file's order" with scenarios {
+  rows: List<(Sheet, Text)> = [
+    (:leave, "Ben,2026-01-05,2026-01-09"),
+    (:corrections, "Ben,2026-01-05,wiring,0,2026-03-02"),
+    (:corrections, "Ana,2026-01-06,wiring,6,2026-03-01"),
+    (:corrections, "Ana,2026-01-09,conduit,0,2026-03-01"),
+  ]
+
+  on_everyone = """
+    Steps reached by 2026-04-03
+    Apprentice  Step   Rate  From
+    Ana         1     20.00  2026-01-05
+    Ben         1     20.00  2026-01-05
+
+    Back pay
+    Apprentice  Earned  Wages paid  Back pay issued  Owed  Overpaid  Awaiting payroll
+    Ana         440.00      480.00             0.00  0.00     40.00              0.00
+    Ben         160.00      160.00             0.00  0.00      0.00              0.00
+    Total       600.00      640.00             0.00  0.00     40.00              0.00
+
+    To check
+    Ben has work during leave, first on 2026-01-05.
+    Ben's correction on line 2 of corrections.csv has nothing to remove.
+    Ana's correction on line 4 of corrections.csv has nothing to remove.
+
+    """
+
+  on_ana = """
+    Ana, started 2026-01-05, as of 2026-04-03
+
+    Step   Rate  From        Work hours met  Class hours met  Months met
+    1     20.00  2026-01-05  2026-01-05      2026-01-05       2026-01-05
+    2     22.00  not yet     2.00 to go      2026-01-05       2026-01-05
+
+    Category  Worked    Cap  Counted
+    wiring     22.00  60.00    22.00
+    conduit     0.00  30.00     0.00
+
+    Pay from    To          Hours  Earned    Paid  Difference
+    2026-01-01  2026-01-31  22.00  440.00  480.00      -40.00
+
+    Earned           440.00
+    Wages paid       480.00
+    Back pay issued    0.00
+    Back pay owed      0.00
+    Overpaid          40.00
+
+    To check
+    Ana's correction on line 4 of corrections.csv has nothing to remove.
+
+    """
+
+  scenarios.run(main, autostart: false, () => {
+    expect run_small(rows) == CommandResult { stdout: on_everyone }
+    expect run_small(rows, " --apprentice ana") == CommandResult { stdout: on_ana }
   })
 }
 
