@@ -1,6 +1,7 @@
 // These tests run the real main on a simulated machine, which has a copy of example/.
+import random { Rng }
 import server/scenarios { CommandResult, read_file, run_command, write_file }
-import ./helpers { sheets_with }
+import ./helpers { day, sheets_with }
 
 const example = embed "../example/"
 
@@ -302,6 +303,103 @@ test "corrections to check follow work during leave, in their file's order" with
     expect run_small(rows) == CommandResult { stdout: on_everyone }
     expect run_small(rows, " --apprentice ana") == CommandResult { stdout: on_ana }
   })
+}
+
+// A row of the timesheet if `made` is 0, and otherwise a correction made on that day of March.
+data DrawnRow { name: Text, date: Text, category: Text, hours: Int, made: Int }
+
+fn DrawnRow.is_same_entry(self, other: DrawnRow) -> Bool {
+  @name == other.name and @date == other.date and @category == other.category
+}
+
+// Draws the histories of a few entries, in a random order. Some have a wrong name, date or
+// category, and those end at 0 hours, so that the true timesheet has no mistake in it.
+fn draw_rows(edit rng: Rng) -> List<DrawnRow> {
+  var rows = List<DrawnRow>()
+  for name in ["Ana", "Ben", "Anna"] {
+    for date in ["2026-01-05", "2026-01-06", "2025-01-05", "2062-01-05"] {
+      for category in ["wiring", "conduit", "wirng"] {
+        is_listed = name != "Anna" and category != "wirng"
+        if rng.below(if is_listed { 2 } else { 12 }) > 0 { continue }
+
+        var history = List<DrawnRow>()
+        for made in 0..4 {
+          if rng.below(2) > 0 { continue }
+          history.push(DrawnRow { name, date, category, hours: [0, 5, 12][rng.below(3)], made })
+        }
+
+        is_possible = is_listed and date.starts_with("2026")
+        if not is_possible and edit history.last() is some(last) { last.hours = 0 }
+        rows.append(history)
+      }
+    }
+  }
+
+  rng.shuffle(edit rows)
+  rows
+}
+
+// Returns the report or the complaint. Ben is on leave, and names are typed in capitals.
+fn outcome(rows: [DrawnRow], only: Text?) -> Text {
+  var records = small_program + [(Sheet.leave, "Ben,2026-01-06,2026-01-09")]
+  for row in rows {
+    cells = "{row.name},{row.date},{row.category},{row.hours}".upper_ascii()
+    records.push(
+      if row.made == 0 {
+        (:timesheets, cells)
+      } else {
+        (:corrections, "{cells},2026-03-0{row.made}")
+      }
+    )
+  }
+
+  report(sheets_with(records), only, day("2026-04-03")) catch sheets.Problem(problem) {
+    "{problem}"
+  }
+}
+
+// Works out what `outcome` should be, without giving the program any corrections.
+fn model_outcome(rows: [DrawnRow], only: Text?) -> Text {
+  var to_check = ""
+  for at, row in rows.filter(each_row => each_row.made > 0) {
+    has_something_to_remove = rows.any(other => other.is_same_entry(row) and other.made < row.made)
+    if row.hours != 0 or has_something_to_remove { continue }
+
+    line = at + 2
+    if row.name == "Anna" {
+      return "corrections.csv, line {line}: ANNA isn't in apprentices.csv"
+    }
+
+    if row.category == "wirng" {
+      return "corrections.csv, line {line}: WIRNG isn't in categories.csv"
+    }
+
+    if only is none or only == row.name {
+      to_check.add(
+        "{row.name}'s correction on line {line} of corrections.csv has nothing to remove.\n"
+      )
+    }
+  }
+
+  true_timesheet = rows
+    .filter(row => not rows.any(other => other.is_same_entry(row) and other.made > row.made))
+    .filter(row => row.hours > 0)
+    .map(row => DrawnRow { ..row, made: 0 })
+  right = outcome(true_timesheet, only)
+  expect right.contains("Wages paid")
+  has_heading = right.contains("\nTo check\n")
+  if to_check.is_empty() or has_heading {
+    right + to_check
+  } else {
+    "{right}\nTo check\n{to_check}"
+  }
+}
+
+test "corrections give the true report, and none with nothing to remove is missed" (seed: u64) {
+  var rng = random.new(seed)
+  rows = draw_rows(edit rng)
+  readers: List<Text?> = [none, "Ana", "Ben"]
+  for only in readers { expect outcome(rows, only) == model_outcome(rows, only) }
 }
 
 test "a mistake in the records stops the report" with scenarios {
