@@ -12,6 +12,7 @@ None.
 5. Once my timesheet is corrected, my dates and amounts are what they'd be had it always been right.
 6. My back pay is what I earned less what I was paid, and back pay that was issued is never owed again.
 7. A record that can't be understood stops the report. It's never skipped or guessed at.
+8. A correction of 0 hours that has nothing to remove always stops the report or is pointed out.
 
 ## Other rules
 - There's no overtime, so every hour earns its step's rate. An overtime premium that's left in the pay
@@ -30,10 +31,15 @@ None.
   today. So `--today` can't look back to a date before the latest record.
 - More than 24 hours of work, or of class, in a day is refused.
 - Timesheets are checked after corrections, so a correction also mends an entry that would be refused,
-  as long as its cells can be read. An entry of 0 hours is ignored.
+  as long as its cells can be read. A timesheet row of 0 hours is ignored, except as something for a
+  correction to remove.
+- A correction of 0 hours with nothing to remove is refused or pointed out even if a later correction
+  replaces it. Its date is never refused, even if it's before the apprentice's start or after today.
+- The lines about such corrections follow all those about work during leave, in the order of
+  corrections.csv. One apprentice's report shows only their own.
 - Corrections and back pay count whatever their dates, even future ones.
 - One apprentice's pay periods can't overlap, and wages can't be negative. Work before or between pay
   periods is owed in full, and each such gap is rounded like a period.
 - Leave may overlap other leave, or lie in the future. Work and classes during leave still count, so a
-  raise can fall during leave. The report ends by pointing out such work.
+  raise can fall during leave. The report points out such work under "To check".
 - A rate, a cap or a required number of hours can be up to 1,000,000, and a payment up to 10,000,000.

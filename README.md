@@ -52,6 +52,11 @@ replaces the hours for its apprentice, date and category, or adds them if there 
 removes them. To move hours, set the old entry to 0 and add the new one. If an entry is corrected
 more than once, the latest `corrected_on` stands. **Once you issue back pay,** add it to back_pay.csv.
 
+A correction of 0 hours has nothing to remove if no timesheet row, and no correction with an earlier
+`corrected_on`, has its apprentice, date and category. If its apprentice or category isn't listed, it
+stops the report. Otherwise the report names its line under "To check", since a wrong date would leave
+the old hours in place. Mend that row, or delete it if you've already mended the timesheet.
+
 Here a correction moves Ben's raise to February 5. He's owed 84.00 beyond the 32.00 that he's had,
 and nothing once that's issued:
 
@@ -83,10 +88,14 @@ Proved, for any records that have been read in:
 - What's owed or overpaid is earnings less wages and back pay issued. Issuing back pay lowers what's
   owed by just that amount, down to 0.
 - After corrections, a corrected entry holds only its latest correction, and no other entry is lost.
+- Every correction of 0 hours that has nothing to remove is found, and no other is taken for one. It's
+  refused if its apprentice or category isn't listed, and is otherwise noted for its apprentice.
+  Printing that under "To check" is only tested.
 
-Only tested: reading and refusing the files, passing the results from one of those stages to the
-next, and printing the reports. One test gives the program faulty, shuffled timesheets with their
-corrections, and compares the report on everyone with a day-by-day model of the true ones. A script
+Only tested: reading the files and refusing other mistakes, passing the results from one of those
+stages to the next, and printing the reports. One test gives the program faulty, shuffled timesheets
+with their corrections, and compares the report on everyone with a day-by-day model of the true ones.
+Another draws corrections with wrong names and dates, and checks the whole report or refusal. A script
 runs four years of full-time records for 200 apprentices, which takes about a second.
 
 Checked on every run: that no sum overflows, and that the records handed to the calculation are in

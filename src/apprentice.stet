@@ -23,4 +23,7 @@ pub data Apprentice {
   leave: List<Leave> = [],
   paychecks: List<Paycheck> = [],
   back_pay: List<BackPay> = [],
+
+  // The lines of corrections.csv on which a correction of 0 hours has nothing to remove.
+  stray_lines: List<Int> = [],
 }

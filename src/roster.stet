@@ -5,7 +5,7 @@ import unicode
 import ./apprentice { Apprentice, BackPay, Class, Leave, Paycheck, Work }
 import ./program { Category }
 import ./sheets { Place, Problem, Sheets }
-import ./timesheets { Slot }
+import ./timesheets { Correction, Entry, Slot, read_timesheets }
 import ./units { Amount, DailyHours, Day, Hours, Name }
 
 // The apprentices are keyed by `unicode.name_key`, and are in the order of apprentices.csv.
@@ -20,7 +20,7 @@ data BackPayRow is csv.Csv { apprentice: Name, date: Date, amount: Amount }
 pub fn read_roster(files: Sheets, categories: [Category], today: Day) -> Roster {
   var roster = Roster { apprentices: Map(), today }
   roster.add_apprentices(files)
-  roster.add_work(files, categories)
+  roster.add_timesheets(files, categories)
   roster.add_classes(files)
   roster.add_leave(files)
   roster.add_paychecks(files)
@@ -54,11 +54,43 @@ fn Roster.add_apprentices(edit self, files: Sheets) {
   }
 }
 
-fn Roster.add_work(edit self, files: Sheets, categories: [Category]) {
-  today = @today
+// Strays come first, since the hours that one was meant to remove may be why other work is refused.
+fn Roster.add_timesheets(edit self, files: Sheets, categories: [Category]) {
   category_keys = categories.map(category => unicode.name_key(category.name))
+  recorded = read_timesheets(files)
+  @add_strays(recorded.strays, category_keys)
+  @add_work(recorded.entries, category_keys)
+}
+
+// A stray's date isn't checked. However wrong it is, the report only points the row out.
+fn Roster.add_strays(edit self, strays: [Correction], category_keys: [Text]) {
+  // An unlisted name is refused. Otherwise each stray is left with its apprentice, to be pointed
+  // out.
+  claim succeeds == every stray in strays {
+    (old self).find(stray.apprentice) is not none and category_keys.has(stray.entry.slot.category)
+  }
+
+  claim if succeeds {
+    every stray in strays {
+      @find(stray.apprentice) is some(owner) and owner.stray_lines.has(stray.entry.place.line)
+    }
+  }
+
+  for stray in strays {
+    place = stray.entry.place
+    edit apprentice = @named(stray.apprentice, place)
+    if not category_keys.has(stray.entry.slot.category) {
+      fail place.problem("{stray.category} isn't in categories.csv")
+    }
+
+    apprentice.stray_lines.push(place.line)
+  }
+}
+
+fn Roster.add_work(edit self, entries: [Entry], category_keys: [Text]) {
+  today = @today
   var lines = Map<Slot, Int>(), daily_totals = Map<(Text, Day), Hours>()
-  for entry in timesheets.read_entries(files) {
+  for entry in entries {
     (slot, place) = (entry.slot, entry.place)
     edit apprentice = @named(slot.apprentice, place)
     day = day_so_far(slot.date, apprentice, today, place)

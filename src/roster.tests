@@ -62,6 +62,13 @@ test "a timesheet that can't be right is refused" {
     == "timesheets.csv, line 3: Ana has more than 24 hours on 2026-01-05"
 }
 
+test "a mistyped correction of 0 hours is named before the overlong day that it leaves" {
+  expect read([
+    (:timesheets, "Ana,2026-01-05,wiring,13"),
+    (:corrections, "Ana,2026-01-05,blueprints,13,2026-03-01\nAna,2026-01-05,wirng,0,2026-03-01"),
+  ]) fails Problem { place: Place { sheet: :corrections, line: 3 }, .. }
+}
+
 test "other records that can't be right are refused" {
   expect refusal(:apprentices, "ANA,2026-02-01") == "apprentices.csv, line 3: ANA is listed twice"
   expect refusal(:classes, "Ana,2026-01-04,3")

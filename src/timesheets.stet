@@ -12,8 +12,12 @@ pub data Slot { apprentice: Text, date: Date, category: Text }
 // Nothing in an entry has been checked yet, beyond its form.
 pub data Entry { slot: Slot, hours: Hours, place: Place }
 
-// `entry` takes the place of whatever was in its slot.
-data Correction { entry: Entry, made: Day }
+// `entry` takes the place of whatever was in its slot. The names here are as they were typed.
+pub data Correction { entry: Entry, made: Day, apprentice: Text, category: Text }
+
+// An entry of no hours is the same as no entry, so those are left out of `entries`. A correction of
+// 0 hours that has nothing to remove is likely to be mistyped, so it's kept in `strays`.
+pub data Timesheets { entries: List<Entry>, strays: List<Correction> }
 
 data TimesheetRow is csv.Csv { apprentice: Name, date: Date, category: Name, hours: Hours }
 
@@ -25,15 +29,19 @@ data CorrectionRow is csv.Csv {
   corrected_on: Date,
 }
 
-// An entry of no hours is the same as no entry, so those are left out.
-pub fn read_entries(files: Sheets) -> List<Entry> {
+pub fn read_timesheets(files: Sheets) -> Timesheets {
   entries = sheets.rows<TimesheetRow>(files, :timesheets).map(row => Entry {
     slot: slot(row.value.apprentice, row.value.date, row.value.category),
     hours: row.value.hours,
     place: row.place,
   })
 
-  corrected(entries, read_corrections(files)).filter(entry => entry.hours != 0)
+  corrections = read_corrections(files)
+  Timesheets {
+    // This comes first so that the uncorrected entries can be freed sooner, which saves memory.
+    strays: strays(entries, corrections),
+    entries: corrected(entries, corrections).filter(entry => entry.hours != 0),
+  }
 }
 
 fn read_corrections(files: Sheets) -> List<Correction> {
@@ -51,7 +59,7 @@ fn read_corrections(files: Sheets) -> List<Correction> {
     }
 
     lines[(entry.slot, made)] = row.place.line
-    corrections.push(Correction { entry, made })
+    corrections.push(Correction { entry, made, apprentice, category })
   }
 
   corrections
@@ -113,4 +121,59 @@ fn latest_by_slot(corrections: [Correction]) -> Map<Slot, Correction> {
   }
 
   latest
+}
+
+spec fn has_nothing_to_remove(
+  entries: [Entry],
+  corrections: [Correction],
+  correction: Correction,
+) -> Bool {
+  correction.entry.hours == 0
+    and (every entry in entries { entry.slot != correction.entry.slot })
+    and every other in corrections {
+      not (other.entry.slot == correction.entry.slot and other.made < correction.made)
+    }
+}
+
+// Returns the corrections of 0 hours that have nothing to remove, even those that a later one
+// replaces.
+fn strays(entries: [Entry], corrections: [Correction]) -> List<Correction> {
+  claim every correction in corrections {
+    result.has(correction) == has_nothing_to_remove(entries, corrections, correction)
+  }
+
+  claim every stray in result { corrections.has(stray) }
+
+  // This ends up with the day of the first correction of each slot that isn't on the timesheet.
+  var first_made = Map<Slot, Day>()
+  for done, correction in corrections {
+    invariant every earlier in corrections[..done] {
+      first_made.get(earlier.entry.slot) is some(first) and first <= earlier.made
+    }
+
+    invariant every at, first in first_made {
+      any other in corrections { other.entry.slot == at and other.made == first }
+    }
+
+    if first_made.get(correction.entry.slot) is some(made) and made < correction.made { continue }
+    first_made[correction.entry.slot] = correction.made
+  }
+
+  spec of_every_slot = first_made
+  for done, entry in entries {
+    invariant every at: Slot {
+      first_made.get(at)
+        == if entries[..done].any(earlier => earlier.slot == at) {
+          none
+        } else {
+          of_every_slot.get(at)
+        }
+    }
+
+    _ = first_made.swap_remove(entry.slot)
+  }
+
+  corrections.filter(correction => {
+    correction.entry.hours == 0 and first_made.get(correction.entry.slot) == correction.made
+  })
 }

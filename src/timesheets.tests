@@ -1,8 +1,9 @@
 import ./helpers { sheets_with }
 
 fn read(timesheets: Str, corrections: Str) -> List<Text> {
-  entries = read_entries(sheets_with([(:timesheets, timesheets), (:corrections, corrections)]))
-  entries.map(entry => "{entry.slot.date} {entry.slot.category} {entry.hours}")
+  files = sheets_with([(:timesheets, timesheets), (:corrections, corrections)])
+  read_timesheets(files).entries
+    .map(entry => "{entry.slot.date} {entry.slot.category} {entry.hours}")
 }
 
 const two_days = "Ana,2026-01-05,wiring,8\nAna,2026-01-06,wiring,8"
