@@ -1,23 +1,15 @@
 // Finds the day on which an apprentice reached a step.
-import time { Date }
 import ./apprentice { Apprentice }
+import ./months { days_in_months, days_to_serve }
 import ./program { Category, Step }
 import ./progress { attended_by, counted_by, served_before }
-import ./units { Day, Months }
+import ./units { Day }
 
 // The first day on which each of a step's requirements was met, or none if it hasn't been yet.
 pub data Milestones { work_hours: Day?, class_hours: Day?, months: Day? }
 
 // A step is reached on the day that the last of its requirements is met.
 pub fn Milestones.reached(self) -> Day? { max(try @work_hours, max(try @class_hours, try @months)) }
-
-// Returns how many days have to be served to make up `months`: those from the start to the same
-// date that many months on. So each day of leave puts that date off by one day. Returns none if the
-// date is beyond the end of the calendar.
-pub fn days_in_months(start: Day, months: Months) -> Int? {
-  anniversary = try Date.from_day_number(start).plus_months(months)
-  anniversary.day_number() - start
-}
 
 // Whether all three of the step's requirements are met on `day`.
 pub spec fn qualifies(
@@ -28,8 +20,8 @@ pub spec fn qualifies(
 ) -> Bool {
   counted_by(categories, apprentice.work, day) >= step.work_hours.units
     and attended_by(apprentice.classes, day) >= step.class_hours.units
-    and days_in_months(apprentice.start, step.months) is some(needed)
-    and served_before(apprentice.start, apprentice.leave, day) >= needed
+    and served_before(apprentice.start, apprentice.leave, day)
+      >= days_to_serve(apprentice.start, step.months)
 }
 
 pub fn milestones(
@@ -83,8 +75,8 @@ fn class_hours_met(step: Step, apprentice: Apprentice, today: Day) -> Day? {
 fn months_met(step: Step, apprentice: Apprentice, today: Day) -> Day? {
   claim if result is some(met) { apprentice.start <= met <= today }
   claim every day in apprentice.start..=today {
-    (days_in_months(apprentice.start, step.months) is some(needed)
-        and served_before(apprentice.start, apprentice.leave, day) >= needed)
+    (served_before(apprentice.start, apprentice.leave, day)
+        >= days_to_serve(apprentice.start, step.months))
       == (result is some(met) and met <= day)
   }
 

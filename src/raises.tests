@@ -61,12 +61,3 @@ test "leave puts a raise off by a day for each day" {
   // The month was complete when this leave began.
   expect reached_with_leave("2026-02-15", none) == day("2026-02-15")
 }
-
-test "a month that's too short for the start date ends on its last day" {
-  expect days_in_months(day("2026-01-31"), 1) == 28
-  expect days_in_months(day("2028-01-31"), 1) == 29
-  expect days_in_months(day("2026-01-31"), 2) == 59
-  expect days_in_months(day("2028-02-29"), 12) == 365
-  expect days_in_months(day("2026-01-31"), 0) == 0
-  expect days_in_months(day("2026-01-31"), 1_000_000) is none
-}

@@ -2,10 +2,10 @@
 import printf
 import unicode { format_table }
 import ./apprentice { Apprentice }
+import ./months { days_in_months }
 import ./pay { Balance, Ledger }
 import ./program { Category, Program }
 import ./progress
-import ./raises
 import ./standing { Standing }
 import ./units { Day, date_text, figure }
 
@@ -40,7 +40,7 @@ fn steps_table(
     ["Step", "Rate", "From", "Work hours met", "Class hours met", "Months met"],
   ]
   for (step, milestones) in assessed.steps {
-    days_left = raises.days_in_months(apprentice.start, step.months).map(needed => needed - served)
+    days_left = days_in_months(apprentice.start, step.months).map(needed => needed - served)
     rows.push([
       step.name,
       figure(step.rate),
