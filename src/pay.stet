@@ -48,11 +48,49 @@ fn total_period(shifts: [Shift], from: Day, to: Day, paid: Amount?) -> Period {
   Period { from, to, hours, earned: Usd.units((cent_hundredths + 50) / 100), paid }
 }
 
+// A period's dates, and the cents that were paid for it.
+pub spec data Span { from: Int, to: Int, paid: Int? }
+
+pub spec fn span_of(period: Period) -> Span {
+  Span { from: period.from, to: period.to, paid: period.paid?.units }
+}
+
+pub spec fn day_after(paychecks: [Paycheck], start: Int) -> Int {
+  if paychecks.last() is some(last) { last.to + 1 } else { start }
+}
+
+// Each paycheck has a span, and so does each whole gap before one.
+pub spec fn spans(paychecks: [Paycheck], start: Int) -> [Span] {
+  last = paychecks.last() else return []
+  earlier = paychecks[..paychecks.size - 1]
+  gap = Span { from: day_after(earlier, start), to: last.from - 1, paid: none }
+  before = if gap.from <= gap.to { spans(earlier, start) + [gap] } else { spans(earlier, start) }
+  before + [Span { from: last.from, to: last.to, paid: last.amount.units }]
+}
+
+// Whether the periods follow the paychecks, and the days since then await payroll.
+pub spec fn is_divided(ledger: Ledger, paychecks: [Paycheck], start: Int, today: Int) -> Bool {
+  rest = Span { from: day_after(paychecks, start), to: today, paid: none }
+  ledger.periods.map(period => span_of(period)) == spans(paychecks, start)
+    and if ledger.awaiting is some(period) {
+      span_of(period) == rest and rest.from <= today
+    } else {
+      rest.from > today
+    }
+}
+
+spec fn covers(period: Period, day: Int) -> Bool { period.from <= day <= period.to }
+
+spec fn is_for(period: Period, paycheck: Paycheck) -> Bool {
+  period.from == paycheck.from and period.to == paycheck.to and period.paid == paycheck.amount
+}
+
 pub fn ledger(shifts: [Shift], paychecks: [Paycheck], start: Day, today: Day) -> Ledger {
   require every shift in shifts { start <= shift.day <= today }
   require every paycheck in paychecks { start <= paycheck.to }
   require every at in 1..paychecks.size { paychecks[at - 1].to < paychecks[at].from }
 
+  claim is_divided(result, paychecks, start, today)
   claim every period in result.periods { is_totaled(period, shifts) }
   claim if result.awaiting is some(period) { is_totaled(period, shifts) }
 
@@ -61,6 +99,21 @@ pub fn ledger(shifts: [Shift], paychecks: [Paycheck], start: Day, today: Day) ->
     == shifts.sum(shift => shift.hours.units)
   claim result.periods.sum(period => (period.paid else 0).units)
     == paychecks.sum(paycheck => paycheck.amount.units)
+
+  // Each paycheck is set against the work of its own days, and no other period has been paid.
+  claim every paycheck in paychecks {
+    any period in result.periods { is_for(period, paycheck) }
+  }
+
+  claim result.periods.count(period => period.paid is not none) == paychecks.size
+
+  // Periods never overlap, and no day falls between them.
+  claim every day: Int { result.periods.count(period => covers(period, day)) <= 1 }
+
+  claim every day in start..=today {
+    (result.periods.count(period => covers(period, day)) == 1)
+      != (result.awaiting is some(period) and covers(period, day))
+  }
 
   // Only work since the last paycheck is held back.
   claim if result.awaiting is some(period) {
@@ -72,6 +125,23 @@ pub fn ledger(shifts: [Shift], paychecks: [Paycheck], start: Day, today: Day) ->
     invariant next == if at == 0 { start } else { paychecks[at - 1].to + 1 }
     invariant every done in paychecks[..at] { done.to < next }
     invariant periods.sum(period => period.hours.units) == hours_between(shifts, start, next - 1)
+    invariant periods.map(period => span_of(period)) == spans(paychecks[..at], start)
+    invariant every done in paychecks[..at] {
+      any period in periods { is_for(period, done) }
+    }
+
+    invariant periods.count(period => period.paid is not none) == at
+    invariant periods.sum(period => (period.paid else 0).units)
+      == paychecks[..at].sum(done => done.amount.units)
+    invariant every day: Int {
+      periods.count(period => covers(period, day))
+        == if at > 0 and min(start, paychecks[0].from) <= day < next { 1 } else { 0 }
+    }
+
+    prove hours_between(shifts, start, paycheck.to)
+      == hours_between(shifts, start, next - 1)
+        + hours_between(shifts, next, paycheck.from - 1)
+        + hours_between(shifts, paycheck.from, paycheck.to)
 
     if next < paycheck.from {
       periods.push(total_period(shifts, next, paycheck.from - 1, none))

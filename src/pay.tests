@@ -15,6 +15,18 @@ test "work between paychecks is owed, and work since the last one awaits payroll
   expect balance(result.periods, []).owed == 176
 }
 
+test "a paycheck may begin before the start or end today, and a gap may be one day" {
+  paychecks = [Paycheck { from: -5, to: 7, amount: 160 }, Paycheck { from: 9, to: 15, amount: 88 }]
+  expect ledger(three_shifts, paychecks, 1, 15) == Ledger {
+    periods: [
+      Period { from: -5, to: 7, hours: 8, earned: 160, paid: 160 },
+      Period { from: 8, to: 8, hours: 8, earned: 176, paid: none },
+      Period { from: 9, to: 15, hours: 4, earned: 88, paid: 88 },
+    ],
+    awaiting: none,
+  }
+}
+
 test "with no paycheck yet, all work awaits payroll" {
   result = ledger(three_shifts, [], 1, 20)
   expect result.periods.is_empty()
