@@ -17,6 +17,19 @@ spec fn is_rate_due(program: Program, apprentice: Apprentice, day: Int, rate: Ra
     })
 }
 
+// That rate, in cents.
+pub spec fn rate_due(program: Program, apprentice: Apprentice, day: Int) -> Int {
+  claim every rate: Rate {
+    if is_rate_due(program, apprentice, day, rate) { result == rate.units }
+  }
+
+  rates = program.steps.map(step => {
+    if qualifies(program.categories, step, apprentice, day) { step.rate.units } else { 0 }
+  })
+
+  rates.max() else 0
+}
+
 pub fn shifts(program: Program, apprentice: Apprentice, today: Day) -> List<Shift> {
   require every entry in apprentice.work { apprentice.start <= entry.day <= today }
 
@@ -26,6 +39,7 @@ pub fn shifts(program: Program, apprentice: Apprentice, today: Day) -> List<Shif
     result[at].day == entry.day
       and result[at].hours == entry.hours
       and is_rate_due(program, apprentice, entry.day, result[at].rate)
+      and result[at].rate.units == rate_due(program, apprentice, entry.day)
   }
 
   reached = program.steps.map(

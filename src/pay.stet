@@ -11,12 +11,12 @@ pub data Period { from: Day, to: Day, hours: Hours, earned: Usd, paid: Amount? }
 pub data Ledger { periods: List<Period>, awaiting: Period? }
 
 // In hundredths of an hour.
-spec fn hours_between(shifts: [Shift], from: Int, to: Int) -> Int {
+pub spec fn hours_between(shifts: [Shift], from: Int, to: Int) -> Int {
   shifts.sum(shift => if from <= shift.day <= to { shift.hours.units } else { 0 })
 }
 
 // In hundredths of a cent, so nothing is rounded.
-spec fn wages_between(shifts: [Shift], from: Int, to: Int) -> Int {
+pub spec fn wages_between(shifts: [Shift], from: Int, to: Int) -> Int {
   shifts.sum(shift => if from <= shift.day <= to {
     shift.hours.units * shift.rate.units
   } else {
@@ -26,7 +26,7 @@ spec fn wages_between(shifts: [Shift], from: Int, to: Int) -> Int {
 
 // Whether the period has the hours of its days, and their wages to the nearest cent, a half going
 // up.
-spec fn is_totaled(period: Period, shifts: [Shift]) -> Bool {
+pub spec fn is_totaled(period: Period, shifts: [Shift]) -> Bool {
   period.hours.units == hours_between(shifts, period.from, period.to)
     and -50 < period.earned.units * 100 - wages_between(shifts, period.from, period.to) <= 50
 }

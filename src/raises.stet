@@ -24,18 +24,41 @@ pub spec fn qualifies(
       >= days_to_serve(apprentice.start, step.months)
 }
 
+// Whether `met` is the first day from `start` through `today` on which a requirement holds, or none
+// if there's no such day.
+pub spec fn is_first_day(met: Day?, start: Int, today: Int, holds: fn(Int) -> Bool) -> Bool {
+  (met is not some(first) or start <= first <= today)
+    and every day in start..=today { holds(day) == (met is some(first) and first <= day) }
+}
+
+// Whether the step, and each of its requirements, has the first day on which it was met.
+pub spec fn is_dated(
+  dates: Milestones,
+  categories: [Category],
+  step: Step,
+  apprentice: Apprentice,
+  today: Int,
+) -> Bool {
+  start = apprentice.start
+  is_first_day(dates.reached(), start, today, day => qualifies(categories, step, apprentice, day))
+    and is_first_day(dates.work_hours, start, today, day => {
+      counted_by(categories, apprentice.work, day) >= step.work_hours.units
+    })
+    and is_first_day(dates.class_hours, start, today, day => {
+      attended_by(apprentice.classes, day) >= step.class_hours.units
+    })
+    and is_first_day(dates.months, start, today, day => {
+      served_before(start, apprentice.leave, day) >= days_to_serve(start, step.months)
+    })
+}
+
 pub fn milestones(
   categories: [Category],
   step: Step,
   apprentice: Apprentice,
   today: Day,
 ) -> Milestones {
-  // The step is reached on the first day that qualifies, and not at all if none does.
-  claim if result.reached() is some(reached) { apprentice.start <= reached <= today }
-  claim every day in apprentice.start..=today {
-    qualifies(categories, step, apprentice, day)
-      == (result.reached() is some(reached) and reached <= day)
-  }
+  claim is_dated(result, categories, step, apprentice, today)
 
   Milestones {
     work_hours: work_hours_met(categories, step, apprentice, today),

@@ -1,16 +1,69 @@
 // Works out where one apprentice stands. Nothing is kept from one run to the next, so the answer
 // depends only on what the records say now.
 import ./apprentice { Apprentice }
-import ./earnings
-import ./pay { Balance, Ledger }
+import ./earnings { rate_due }
+import ./pay { Balance, Ledger, Period, is_divided, spans }
 import ./program { Program, Step }
-import ./raises { Milestones }
+import ./raises { Milestones, is_dated }
 import ./units { Day }
 
 // `steps` has every step of the wage table, whether it's been reached or not.
 pub data Standing { steps: List<(Step, Milestones)>, ledger: Ledger, balance: Balance }
 
+// The hundredths of an hour on the timesheet from `from` through `to`, whatever their category.
+pub spec fn hours_worked(apprentice: Apprentice, from: Int, to: Int) -> Int {
+  apprentice.work.sum(entry => if from <= entry.day <= to { entry.hours.units } else { 0 })
+}
+
+// What those hours earned, in hundredths of a cent.
+pub spec fn exact_wages(program: Program, apprentice: Apprentice, from: Int, to: Int) -> Int {
+  apprentice.work.sum(entry => if from <= entry.day <= to {
+    entry.hours.units * rate_due(program, apprentice, entry.day)
+  } else {
+    0
+  })
+}
+
+// The same to the nearest cent, a half going up.
+pub spec fn cents_earned(program: Program, apprentice: Apprentice, from: Int, to: Int) -> Int {
+  (exact_wages(program, apprentice, from, to) + 50).floor_div(100)
+}
+
+pub spec fn is_priced(period: Period, program: Program, apprentice: Apprentice) -> Bool {
+  period.hours.units == hours_worked(apprentice, period.from, period.to)
+    and period.earned.units == cents_earned(program, apprentice, period.from, period.to)
+}
+
+// Whether the amounts are the ones that follow from the records.
+pub spec fn is_balanced(balance: Balance, program: Program, apprentice: Apprentice) -> Bool {
+  earned = spans(apprentice.paychecks, apprentice.start)
+    .sum(span => cents_earned(program, apprentice, span.from, span.to))
+  wages_paid = apprentice.paychecks.sum(paycheck => paycheck.amount.units)
+  issued = apprentice.back_pay.sum(payment => payment.amount.units)
+  balance.earned.units == earned
+    and balance.wages_paid.units == wages_paid
+    and balance.back_pay_issued.units == issued
+    and balance.owed.units == max(earned - wages_paid - issued, 0)
+    and balance.overpaid.units == max(wages_paid + issued - earned, 0)
+}
+
 pub fn assess(program: Program, apprentice: Apprentice, today: Day) -> Standing {
+  claim result.steps.size == program.steps.size
+  claim every at, step in program.steps {
+    result.steps[at].0 == step
+      and is_dated(result.steps[at].1, program.categories, step, apprentice, today)
+  }
+
+  claim is_divided(result.ledger, apprentice.paychecks, apprentice.start, today)
+  claim every period in result.ledger.periods { is_priced(period, program, apprentice) }
+  claim if result.ledger.awaiting is some(period) { is_priced(period, program, apprentice) }
+  claim is_balanced(result.balance, program, apprentice)
+
+  // Every hour on the timesheet is in just one period, or awaits payroll.
+  claim result.ledger.periods.sum(period => period.hours.units)
+      + (result.ledger.awaiting?.hours else 0).units
+    == apprentice.work.sum(entry => entry.hours.units)
+
   steps = program.steps.map(
     step => (step, raises.milestones(program.categories, step, apprentice, today))
   )
