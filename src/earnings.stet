@@ -1,6 +1,7 @@
 // Gives each timesheet entry the rate that the apprentice had earned by its day.
 import ./apprentice { Apprentice }
 import ./program { Program }
+import ./progress
 import ./raises { qualifies }
 import ./units { DailyHours, Day, Rate }
 
@@ -76,4 +77,22 @@ fn rate_on(program: Program, reached: [Day?], day: Day) -> Rate {
   }
 
   best else panic("the first step is reached on the first day")
+}
+
+// Nobody works for less than the starting wage, and no leave or cap ever takes a raise back.
+pub proof fn a_rate_never_falls(program: Program, apprentice: Apprentice, early: Day, late: Day) {
+  require apprentice.start <= early <= late
+
+  claim program.steps[0].rate.units <= rate_due(program, apprentice, early)
+  claim rate_due(program, apprentice, early) <= rate_due(program, apprentice, late)
+
+  progress.counted_hours_never_fall(program.categories, apprentice.work)
+  progress.class_hours_never_fall(apprentice.classes)
+  progress.days_served_never_fall(apprentice.start, apprentice.leave)
+  prove qualifies(program.categories, program.steps[0], apprentice, early)
+  prove every step in program.steps {
+    if qualifies(program.categories, step, apprentice, early) {
+      qualifies(program.categories, step, apprentice, late)
+    }
+  }
 }

@@ -124,3 +124,10 @@ pub proof fn leave_is_never_served(start: Int, leave: [Leave], period: Leave, da
 
   claim served_before(start, leave, day + 1) == served_before(start, leave, period.from)
 }
+
+// Leave on days that are already leave holds nobody up any further.
+pub proof fn no_leave_is_taken_off_twice(start: Int, leave: [Leave], more: [Leave], day: Int) {
+  require every each_day: Int { not is_leave(more, each_day) or is_leave(leave, each_day) }
+
+  claim served_before(start, leave + more, day) == served_before(start, leave, day)
+}

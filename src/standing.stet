@@ -1,6 +1,6 @@
 // Works out where one apprentice stands. Nothing is kept from one run to the next, so the answer
 // depends only on what the records say now.
-import ./apprentice { Apprentice }
+import ./apprentice { Apprentice, BackPay }
 import ./earnings { rate_due }
 import ./pay { Balance, Ledger, Period, is_divided, spans }
 import ./program { Program, Step }
@@ -71,4 +71,25 @@ pub fn assess(program: Program, apprentice: Apprentice, today: Day) -> Standing 
   ledger = pay.ledger(shifts, apprentice.paychecks, apprentice.start, today)
   balance = pay.balance(ledger.periods, apprentice.back_pay)
   Standing { steps, ledger, balance }
+}
+
+// Once what a report shows as owed has been issued, the next one shows nothing owed, and no new
+// overpayment.
+pub proof fn issuing_what_is_owed_settles_it(
+  program: Program,
+  before: Apprentice,
+  after: Apprentice,
+  payment: BackPay,
+  today: Day,
+) {
+  require after.back_pay == before.back_pay + [payment]
+  require after == Apprentice { ..before, back_pay: after.back_pay }
+
+  claim if assess(program, before, today) returns was {
+    if assess(program, after, today) returns now {
+      if payment.amount == was.balance.owed {
+        now.balance.owed == 0 and now.balance.overpaid == was.balance.overpaid
+      }
+    }
+  }
 }
