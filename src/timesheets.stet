@@ -1,5 +1,7 @@
 // Reads the timesheets and applies their corrections. That happens before any entry is checked or
 // counted, so the rest of the program never sees what a correction replaced.
+part proofs/timesheets
+
 import csv
 import time { Date }
 import unicode
@@ -29,13 +31,39 @@ data CorrectionRow is csv.Csv {
   corrected_on: Date,
 }
 
-pub fn read_timesheets(files: Sheets) -> Timesheets {
-  entries = sheets.rows<TimesheetRow>(files, :timesheets).map(row => Entry {
-    slot: slot(row.value.apprentice, row.value.date, row.value.category),
-    hours: row.value.hours,
-    place: row.place,
-  })
+pub spec fn times_listed(entries: [Entry], at: Slot, hours: Hours) -> Int {
+  entries.count(entry => entry.slot == at and entry.hours == hours)
+}
 
+// Whether `right` is what the timesheet should have said all along, in any order. A slot that was
+// corrected is there once, with its latest hours, and any other is there just as often as it was.
+pub spec fn is_true_timesheet(right: [Entry], entries: [Entry], corrections: [Correction]) -> Bool {
+  every at: Slot, hours: Hours {
+    hours == 0
+      or times_listed(right, at, hours)
+        == if is_corrected(corrections, at) {
+          Int(is_corrected_to(corrections, at, hours))
+        } else {
+          times_listed(entries, at, hours)
+        }
+  }
+}
+
+pub fn read_timesheets(files: Sheets) -> Timesheets {
+  claim if succeeds {
+    is_true_timesheet(result.entries, read_entries(files), read_corrections(files))
+      and every entry in result.entries { entry.hours != 0 }
+  }
+
+  claim if succeeds {
+    every correction: Correction {
+      result.strays.has(correction)
+        == (read_corrections(files).has(correction)
+          and has_nothing_to_remove(read_entries(files), read_corrections(files), correction))
+    }
+  }
+
+  entries = read_entries(files)
   corrections = read_corrections(files)
   Timesheets {
     // This comes first so that the uncorrected entries can be freed sooner, which saves memory.
@@ -44,9 +72,30 @@ pub fn read_timesheets(files: Sheets) -> Timesheets {
   }
 }
 
-fn read_corrections(files: Sheets) -> List<Correction> {
+pub fn read_entries(files: Sheets) -> List<Entry> {
+  sheets.rows<TimesheetRow>(files, :timesheets).map(row => Entry {
+    slot: slot(row.value.apprentice, row.value.date, row.value.category),
+    hours: row.value.hours,
+    place: row.place,
+  })
+}
+
+spec fn has_no_ties(corrections: [Correction]) -> Bool {
+  every one in corrections {
+    every other in corrections {
+      if one.entry.slot == other.entry.slot and one.made == other.made { one == other }
+    }
+  }
+}
+
+pub fn read_corrections(files: Sheets) -> List<Correction> {
+  claim if succeeds { has_no_ties(result) }
+
   var corrections = List<Correction>(), lines = Map<(Slot, Day), Int>()
   for row in sheets.rows<CorrectionRow>(files, :corrections) {
+    invariant has_no_ties(corrections)
+    invariant every earlier in corrections { lines.has((earlier.entry.slot, earlier.made)) }
+
     CorrectionRow { apprentice, date, category, hours, corrected_on } = row.value
     entry = Entry { slot: slot(apprentice, date, category), hours, place: row.place }
     made = corrected_on.day_number()
@@ -79,6 +128,14 @@ spec fn is_latest(corrections: [Correction], correction: Correction) -> Bool {
   }
 }
 
+spec fn is_corrected_to(corrections: [Correction], at: Slot, hours: Hours) -> Bool {
+  any correction in corrections {
+    correction.entry.slot == at
+      and correction.entry.hours == hours
+      and is_latest(corrections, correction)
+  }
+}
+
 fn corrected(entries: [Entry], corrections: [Correction]) -> List<Entry> {
   // An entry that nobody corrected is kept, and a slot that was corrected has its latest
   // correction.
@@ -97,7 +154,16 @@ fn corrected(entries: [Entry], corrections: [Correction]) -> List<Entry> {
     }
   }
 
+  // Nothing is doubled, and a repeated row isn't merged, since that would be a guess.
+  claim every at: Slot {
+    result.count(entry => entry.slot == at)
+      == if is_corrected(corrections, at) { 1 } else { entries.count(entry => entry.slot == at) }
+  }
+
+  claim if has_no_ties(corrections) { is_true_timesheet(result, entries, corrections) }
+
   latest = latest_by_slot(corrections)
+  proof each_slot_is_replaced_once(entries, latest)
   entries.filter(entry => not latest.has(entry.slot))
     + latest.values().map(correction => correction.entry)
 }

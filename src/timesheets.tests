@@ -16,6 +16,12 @@ test "a correction changes, removes or adds an entry" {
     == ["2026-01-05 wiring 8.00", "2026-01-06 wiring 8.00", "2026-01-06 safety 1.00"]
 }
 
+test "a repeated row is left to be refused, unless a correction replaces both" {
+  twice = "Ana,2026-01-05,wiring,8\nAna,2026-01-05,wiring,8"
+  expect read(twice, "") == ["2026-01-05 wiring 8.00", "2026-01-05 wiring 8.00"]
+  expect read(twice, "Ana,2026-01-05,wiring,8,2026-03-01") == ["2026-01-05 wiring 8.00"]
+}
+
 test "the latest correction stands, wherever it is in the file" {
   (early, late) = ("Ana,2026-01-05,wiring,0,2026-03-01", "Ana,2026-01-05,wiring,7,2026-03-02")
   expect read("Ana,2026-01-05,wiring,8", each("{early}\n{late}", "{late}\n{early}"))

@@ -1,0 +1,59 @@
+// Counts what's in each slot once the latest corrections have replaced the entries.
+part of timesheets
+
+spec fn replaced(entries: [Entry], latest: Map<Slot, Correction>) -> [Entry] {
+  entries.filter(entry => not latest.has(entry.slot))
+    + latest.values().map(correction => correction.entry)
+}
+
+proof fn each_slot_is_replaced_once(entries: [Entry], latest: Map<Slot, Correction>) {
+  require every at, correction in latest { correction.entry.slot == at }
+
+  claim every at: Slot {
+    replaced(entries, latest).count(entry => entry.slot == at)
+      == if latest.has(at) { 1 } else { entries.count(entry => entry.slot == at) }
+  } by {
+    count_in_slot(entries, latest, at, entry => entry.slot == at)
+  }
+
+  claim every at: Slot, hours: Hours {
+    times_listed(replaced(entries, latest), at, hours)
+      == if latest.get(at) is some(correction) {
+        Int(correction.entry.hours == hours)
+      } else {
+        times_listed(entries, at, hours)
+      }
+  } by {
+    count_in_slot(entries, latest, at, entry => entry.slot == at and entry.hours == hours)
+  }
+}
+
+proof fn count_in_slot(
+  entries: [Entry],
+  latest: Map<Slot, Correction>,
+  at: Slot,
+  is_counted: fn(Entry) -> Bool,
+) {
+  require every key, correction in latest { correction.entry.slot == key }
+  require every entry: Entry { not is_counted(entry) or entry.slot == at }
+
+  claim replaced(entries, latest).count(is_counted)
+    == if latest.get(at) is some(correction) {
+      Int(is_counted(correction.entry))
+    } else {
+      entries.count(is_counted)
+    }
+
+  kept = entries.filter(entry => not latest.has(entry.slot))
+  added = latest.values().map(correction => correction.entry)
+  prove kept.count(is_counted) == if latest.has(at) { 0 } else { entries.count(is_counted) }
+  pairs = latest.entry_list()
+  prove added.count(is_counted) == pairs.count(pair => is_counted(pair.value.entry))
+  if pairs.find_where(pair => pair.key == at) is some(found) {
+    prove latest.get(at) == pairs[found].value
+    count_differs_at(pairs, found, pair => is_counted(pair.value.entry), _ => false)
+  } else {
+    prove not latest.has(at)
+    prove every pair in pairs { not is_counted(pair.value.entry) }
+  }
+}
