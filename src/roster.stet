@@ -1,4 +1,6 @@
 // Gathers each apprentice's records from the sheets, and refuses any that can't be right.
+part roster_terms, proofs/roster
+
 import csv
 import time { Date }
 import unicode
@@ -88,9 +90,19 @@ fn Roster.add_strays(edit self, strays: [Correction], category_keys: [Text]) {
 }
 
 fn Roster.add_work(edit self, entries: [Entry], category_keys: [Text]) {
+  claim succeeds == is_possible_timesheet(old self, entries, category_keys)
+  claim if succeeds { gained_work(old self, self, entries, category_keys) }
+
   today = @today
   var lines = Map<Slot, Int>(), daily_totals = Map<(Text, Day), Hours>()
-  for entry in entries {
+  for done, entry in entries {
+    invariant gained_work(old self, self, entries[..done], category_keys)
+    invariant is_possible_timesheet(old self, entries[..done], category_keys)
+    invariant every at: Slot { lines.has(at) == (times_in_slot(entries[..done], at) > 0) }
+    invariant every name: Text, day: Day {
+      (daily_totals.get((name, day)) else 0).units == hours_on(entries[..done], name, day)
+    }
+
     (slot, place) = (entry.slot, entry.place)
     edit apprentice = @named(slot.apprentice, place)
     day = day_so_far(slot.date, apprentice, today, place)
@@ -108,6 +120,8 @@ fn Roster.add_work(edit self, entries: [Entry], category_keys: [Text]) {
     edit total = daily_totals.get_or_insert((slot.apprentice, day), 0)
     total += hours
     if total > 24 {
+      prove total.units == hours_on(entries[..done + 1], slot.apprentice, day)
+      proof hours_only_add_up(entries, done + 1, slot.apprentice, day)
       fail place.problem("{apprentice.name} has more than 24 hours on {slot.date}")
     }
 
