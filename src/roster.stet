@@ -6,8 +6,8 @@ import time { Date }
 import unicode
 import ./apprentice { Apprentice, BackPay, Class, Leave, Paycheck, Work }
 import ./program { Category }
-import ./sheets { Place, Problem, Sheets }
-import ./timesheets { Correction, Entry, Slot, read_timesheets }
+import ./sheets { Place, Problem, Row, Sheets }
+import ./timesheets { Correction, Entry, Slot, Timesheets, read_timesheets }
 import ./units { Amount, DailyHours, Day, Hours, Name }
 
 // The apprentices are keyed by `unicode.name_key`, and are in the order of apprentices.csv.
@@ -19,15 +19,57 @@ data LeaveRow is csv.Csv { apprentice: Name, from: Date, to: Date? }
 data PayRow is csv.Csv { apprentice: Name, from: Date, to: Date, amount: Amount }
 data BackPayRow is csv.Csv { apprentice: Name, date: Date, amount: Amount }
 
+fn apprentice_rows(files: Sheets) -> List<Row<ApprenticeRow>> { sheets.rows(files, :apprentices) }
+fn class_rows(files: Sheets) -> List<Row<ClassRow>> { sheets.rows(files, :classes) }
+fn leave_rows(files: Sheets) -> List<Row<LeaveRow>> { sheets.rows(files, :leave) }
+fn back_pay_rows(files: Sheets) -> List<Row<BackPayRow>> { sheets.rows(files, :back_pay) }
+
+fn pay_rows(files: Sheets) -> List<Row<PayRow>> {
+  claim if succeeds { is_permutation(result, sheets.rows<PayRow>(files, :pay)) }
+
+  sheets.rows<PayRow>(files, :pay).sorted_by(row => row.value.from)
+}
+
+fn keys_of(categories: [Category]) -> List<Text> {
+  categories.map(category => unicode.name_key(category.name))
+}
+
 pub fn read_roster(files: Sheets, categories: [Category], today: Day) -> Roster {
+  // Everyone has just the records that bear their name, each of them once, and no row is skipped.
+  claim if succeeds { has_apprentices(result, apprentice_rows(files)) }
+  claim if succeeds {
+    has_work(result, read_timesheets(files).entries, keys_of(categories))
+  }
+
+  claim if succeeds {
+    has_strays(result, read_timesheets(files).strays, keys_of(categories))
+  }
+
+  claim if succeeds { has_classes(result, class_rows(files)) }
+  claim if succeeds { has_leave(result, leave_rows(files)) }
+  claim if succeeds { has_paychecks(result, pay_rows(files)) }
+  claim if succeeds { has_back_pay(result, back_pay_rows(files)) }
+
   var roster = Roster { apprentices: Map(), today }
-  roster.add_apprentices(files)
-  roster.add_timesheets(files, categories)
-  roster.add_classes(files)
-  roster.add_leave(files)
-  roster.add_paychecks(files)
-  roster.add_back_pay(files)
+  roster.add_apprentices(apprentice_rows(files))
+  roster.add_timesheets(read_timesheets(files), keys_of(categories))
+  roster.add_other_records(files)
   roster
+}
+
+// These four stages are apart from `read_roster` so that each of the two proofs stays short.
+fn Roster.add_other_records(edit self, files: Sheets) {
+  proved require has_only_timesheets(self)
+  claim if succeeds { kept_timesheets(old self, self) }
+  claim if succeeds { has_classes(self, class_rows(files)) }
+  claim if succeeds { has_leave(self, leave_rows(files)) }
+  claim if succeeds { has_paychecks(self, pay_rows(files)) }
+  claim if succeeds { has_back_pay(self, back_pay_rows(files)) }
+
+  @add_classes(class_rows(files))
+  @add_leave(leave_rows(files))
+  @add_paychecks(pay_rows(files))
+  @add_back_pay(back_pay_rows(files))
 }
 
 pub fn Roster.find(self, name: Str) -> read Apprentice? { @apprentices.get(unicode.name_key(name)) }
@@ -48,8 +90,14 @@ fn day_so_far(date: Date, apprentice: Apprentice, today: Day, place: Place) -> D
   day
 }
 
-fn Roster.add_apprentices(edit self, files: Sheets) {
-  for row in sheets.rows<ApprenticeRow>(files, :apprentices) {
+fn Roster.add_apprentices(edit self, rows: [Row<ApprenticeRow>]) {
+  require @apprentices.is_empty()
+  claim @today == old @today
+  claim if succeeds { has_apprentices(self, rows) and has_no_records(self) }
+
+  for done, row in rows {
+    invariant has_apprentices(self, rows[..done]) and has_no_records(self)
+
     name = row.value.apprentice
     if @find(name) is not none { fail row.place.problem("{name} is listed twice") }
     @apprentices[unicode.name_key(name)] = Apprentice { name, start: row.value.start.day_number() }
@@ -57,9 +105,12 @@ fn Roster.add_apprentices(edit self, files: Sheets) {
 }
 
 // Strays come first, since the hours that one was meant to remove may be why other work is refused.
-fn Roster.add_timesheets(edit self, files: Sheets, categories: [Category]) {
-  category_keys = categories.map(category => unicode.name_key(category.name))
-  recorded = read_timesheets(files)
+fn Roster.add_timesheets(edit self, recorded: Timesheets, category_keys: [Text]) {
+  claim succeeds
+    == (are_listed(old self, recorded.strays, category_keys)
+      and is_possible_timesheet(old self, recorded.entries, category_keys))
+  claim if succeeds { gained_timesheets(old self, self, recorded, category_keys) }
+
   @add_strays(recorded.strays, category_keys)
   @add_work(recorded.entries, category_keys)
 }
@@ -78,7 +129,11 @@ fn Roster.add_strays(edit self, strays: [Correction], category_keys: [Text]) {
     }
   }
 
+  claim if succeeds { gained_only_strays(old self, self) }
+
   for stray in strays {
+    invariant gained_only_strays(old self, self)
+
     place = stray.entry.place
     edit apprentice = @named(stray.apprentice, place)
     if not category_keys.has(stray.entry.slot.category) {
@@ -129,10 +184,14 @@ fn Roster.add_work(edit self, entries: [Entry], category_keys: [Text]) {
   }
 }
 
-fn Roster.add_classes(edit self, files: Sheets) {
+fn Roster.add_classes(edit self, rows: [Row<ClassRow>]) {
+  claim if succeeds { gained_classes(old self, self, rows) }
+
   today = @today
   var lines = Map<(Text, Day), Int>()
-  for row in sheets.rows<ClassRow>(files, :classes) {
+  for done, row in rows {
+    invariant gained_classes(old self, self, rows[..done])
+
     edit apprentice = @named(row.value.apprentice, row.place)
     day = day_so_far(row.value.date, apprentice, today, row.place)
     if lines.get((apprentice.name, day)) is some(line) {
@@ -144,8 +203,12 @@ fn Roster.add_classes(edit self, files: Sheets) {
   }
 }
 
-fn Roster.add_leave(edit self, files: Sheets) {
-  for row in sheets.rows<LeaveRow>(files, :leave) {
+fn Roster.add_leave(edit self, rows: [Row<LeaveRow>]) {
+  claim if succeeds { gained_leave(old self, self, rows) }
+
+  for done, row in rows {
+    invariant gained_leave(old self, self, rows[..done])
+
     LeaveRow { apprentice: name, from, to } = row.value
     if to is some(last) and last < from {
       fail row.place.problem("the leave ends before it begins")
@@ -156,9 +219,13 @@ fn Roster.add_leave(edit self, files: Sheets) {
   }
 }
 
-fn Roster.add_paychecks(edit self, files: Sheets) {
+fn Roster.add_paychecks(edit self, rows: [Row<PayRow>]) {
+  claim if succeeds { gained_paychecks(old self, self, rows) }
+
   today = @today
-  for row in sheets.rows<PayRow>(files, :pay).sorted_by(each_row => each_row.value.from) {
+  for done, row in rows {
+    invariant gained_paychecks(old self, self, rows[..done])
+
     edit apprentice = @named(row.value.apprentice, row.place)
     from = row.value.from.day_number()
     to = day_so_far(row.value.to, apprentice, today, row.place)
@@ -177,8 +244,12 @@ fn Roster.add_paychecks(edit self, files: Sheets) {
 
 // Back pay counts whatever its date. If a check that's dated next payday were left out, it would be
 // owed again in the meantime.
-fn Roster.add_back_pay(edit self, files: Sheets) {
-  for row in sheets.rows<BackPayRow>(files, :back_pay) {
+fn Roster.add_back_pay(edit self, rows: [Row<BackPayRow>]) {
+  claim if succeeds { gained_back_pay(old self, self, rows) }
+
+  for done, row in rows {
+    invariant gained_back_pay(old self, self, rows[..done])
+
     edit apprentice = @named(row.value.apprentice, row.place)
     apprentice.back_pay.push(BackPay { day: row.value.date.day_number(), amount: row.value.amount })
   }
