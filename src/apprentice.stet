@@ -27,3 +27,13 @@ pub data Apprentice {
   // The lines of corrections.csv on which a correction of 0 hours has nothing to remove.
   stray_lines: List<Int> = [],
 }
+
+// The work may be in any order, since a correction moves its entry to the end of the list.
+pub spec fn have_same_records(a: Apprentice, b: Apprentice) -> Bool {
+  is_permutation(a.work, b.work)
+    and a.start == b.start
+    and a.classes == b.classes
+    and a.leave == b.leave
+    and a.paychecks == b.paychecks
+    and a.back_pay == b.back_pay
+}

@@ -47,17 +47,26 @@ pub spec fn is_balanced(balance: Balance, program: Program, apprentice: Apprenti
     and balance.overpaid.units == max(wages_paid + issued - earned, 0)
 }
 
-pub fn assess(program: Program, apprentice: Apprentice, today: Day) -> Standing {
-  claim result.steps.size == program.steps.size
-  claim every at, step in program.steps {
-    result.steps[at].0 == step
-      and is_dated(result.steps[at].1, program.categories, step, apprentice, today)
-  }
+// Whether every date and amount is the one that follows from the records.
+pub spec fn is_assessed(
+  assessed: Standing,
+  program: Program,
+  apprentice: Apprentice,
+  today: Int,
+) -> Bool {
+  assessed.steps.size == program.steps.size
+    and (every at, step in program.steps {
+      assessed.steps[at].0 == step
+        and is_dated(assessed.steps[at].1, program.categories, step, apprentice, today)
+    })
+    and is_divided(assessed.ledger, apprentice.paychecks, apprentice.start, today)
+    and (every period in assessed.ledger.periods { is_priced(period, program, apprentice) })
+    and (assessed.ledger.awaiting is not some(rest) or is_priced(rest, program, apprentice))
+    and is_balanced(assessed.balance, program, apprentice)
+}
 
-  claim is_divided(result.ledger, apprentice.paychecks, apprentice.start, today)
-  claim every period in result.ledger.periods { is_priced(period, program, apprentice) }
-  claim if result.ledger.awaiting is some(period) { is_priced(period, program, apprentice) }
-  claim is_balanced(result.balance, program, apprentice)
+pub fn assess(program: Program, apprentice: Apprentice, today: Day) -> Standing {
+  claim is_assessed(result, program, apprentice, today)
 
   // Every hour on the timesheet is in just one period, or awaits payroll.
   claim result.ledger.periods.sum(period => period.hours.units)

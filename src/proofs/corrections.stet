@@ -1,0 +1,164 @@
+// Proves that once a timesheet is corrected, every date and amount is what it would have been had
+// the timesheet always been right. None of this is built.
+import ../apprentice { Apprentice, have_same_records }
+import ../earnings { rate_due }
+import ../months { days_to_serve }
+import ../pay { span_of, spans }
+import ../program { Program, Step }
+import ../progress { attended_by, counted_by, served_before, worked_by }
+import ../raises { Milestones, is_dated, is_first_day, qualifies }
+import ../standing { Standing, cents_earned, exact_wages, hours_worked, is_assessed }
+import ../units { Day }
+
+// `assess` claims `is_assessed`, which leaves only one answer for given records.
+pub proof fn same_records_give_same_standing(
+  program: Program,
+  a: Apprentice,
+  b: Apprentice,
+  today: Day,
+) {
+  require have_same_records(a, b)
+
+  claim every one: Standing, other: Standing {
+    if is_assessed(one, program, a, today) and is_assessed(other, program, b, today) {
+      one == other
+    }
+  } by {
+    one_standing(program, a, b, today, one, other)
+  }
+}
+
+proof fn same_hours_count(program: Program, a: Apprentice, b: Apprentice, day: Int) {
+  require have_same_records(a, b)
+  claim counted_by(program.categories, a.work, day) == counted_by(program.categories, b.work, day)
+
+  prove every at in 0..program.categories.size {
+    worked_by(a.work, at, day) == worked_by(b.work, at, day)
+  }
+}
+
+proof fn same_dates(
+  program: Program,
+  step: Step,
+  a: Apprentice,
+  b: Apprentice,
+  today: Day,
+  one: Milestones,
+  other: Milestones,
+) {
+  require have_same_records(a, b)
+  require is_dated(one, program.categories, step, a, today),
+    is_dated(other, program.categories, step, b, today)
+  claim one == other
+
+  prove every day: Int {
+    counted_by(program.categories, a.work, day) == counted_by(program.categories, b.work, day)
+  } by {
+    same_hours_count(program, a, b, day)
+  }
+
+  only_one_first_day(
+    one.work_hours,
+    other.work_hours,
+    a.start,
+    today,
+    day => counted_by(program.categories, a.work, day) >= step.work_hours.units,
+  )
+  only_one_first_day(
+    one.class_hours,
+    other.class_hours,
+    a.start,
+    today,
+    day => attended_by(a.classes, day) >= step.class_hours.units,
+  )
+  only_one_first_day(
+    one.months,
+    other.months,
+    a.start,
+    today,
+    day => served_before(a.start, a.leave, day) >= days_to_serve(a.start, step.months),
+  )
+}
+
+proof fn only_one_first_day(
+  one: Day?,
+  other: Day?,
+  start: Int,
+  today: Int,
+  holds: fn(Int) -> Bool,
+) {
+  require is_first_day(one, start, today, holds), is_first_day(other, start, today, holds)
+  claim one == other
+
+  if one is some(first) { prove holds(first) }
+  if other is some(first) { prove holds(first) }
+}
+
+proof fn same_rate(program: Program, a: Apprentice, b: Apprentice, day: Int) {
+  require have_same_records(a, b)
+  claim rate_due(program, a, day) == rate_due(program, b, day)
+
+  same_hours_count(program, a, b, day)
+  prove every step in program.steps {
+    qualifies(program.categories, step, a, day) == qualifies(program.categories, step, b, day)
+  }
+}
+
+proof fn same_wages(program: Program, a: Apprentice, b: Apprentice, from: Int, to: Int) {
+  require have_same_records(a, b)
+  claim hours_worked(a, from, to) == hours_worked(b, from, to)
+  claim cents_earned(program, a, from, to) == cents_earned(program, b, from, to)
+
+  prove every day: Int { rate_due(program, a, day) == rate_due(program, b, day) } by {
+    same_rate(program, a, b, day)
+  }
+
+  permutation_sum(a.work, b.work, entry => if from <= entry.day <= to {
+    entry.hours.units * rate_due(program, a, entry.day)
+  } else {
+    0
+  })
+
+  prove exact_wages(program, a, from, to) == exact_wages(program, b, from, to)
+}
+
+proof fn one_standing(
+  program: Program,
+  a: Apprentice,
+  b: Apprentice,
+  today: Day,
+  one: Standing,
+  other: Standing,
+) {
+  require have_same_records(a, b)
+  require is_assessed(one, program, a, today), is_assessed(other, program, b, today)
+  claim one == other
+
+  prove every at in 0..program.steps.size { one.steps[at] == other.steps[at] } by {
+    same_dates(program, program.steps[at], a, b, today, one.steps[at].1, other.steps[at].1)
+  }
+
+  prove one.steps == other.steps
+
+  prove every from: Int, to: Int {
+    hours_worked(a, from, to) == hours_worked(b, from, to)
+      and cents_earned(program, a, from, to) == cents_earned(program, b, from, to)
+  } by {
+    same_wages(program, a, b, from, to)
+  }
+
+  prove one.ledger.periods.size == other.ledger.periods.size
+  prove every at, period in one.ledger.periods {
+    span_of(period) == span_of(other.ledger.periods[at])
+  }
+
+  prove one.ledger.periods == other.ledger.periods
+  prove one.ledger.awaiting == other.ledger.awaiting
+
+  sum_same(
+    spans(a.paychecks, a.start),
+    span => cents_earned(program, a, span.from, span.to),
+    span => cents_earned(program, b, span.from, span.to),
+  )
+  prove one.balance == other.balance
+}
