@@ -4,10 +4,10 @@ part roster_terms, proofs/roster
 import csv
 import time { Date }
 import unicode
-import ./apprentice { Apprentice, BackPay, Class, Leave, Paycheck, Work }
+import ./apprentice { Apprentice, BackPay, Class, Leave, Paycheck, Work, have_same_records }
 import ./program { Category }
-import ./sheets { Place, Problem, Row, Sheets }
-import ./timesheets { Correction, Entry, Slot, Timesheets, read_timesheets }
+import ./sheets { Place, Problem, Row, Sheet, Sheets }
+import ./timesheets { Correction, Entry, Slot, Timesheets, cells_of, read_timesheets }
 import ./units { Amount, DailyHours, Day, Hours, Name }
 
 // The apprentices are keyed by `unicode.name_key`, and are in the order of apprentices.csv.

@@ -7,8 +7,52 @@ import ../pay { span_of, spans }
 import ../program { Program, Step }
 import ../progress { attended_by, counted_by, served_before, worked_by }
 import ../raises { Milestones, is_dated, is_first_day, qualifies }
-import ../standing { Standing, cents_earned, exact_wages, hours_worked, is_assessed }
+import ../roster { differ_only_in_work, read_roster }
+import ../sheets { Sheets }
+import ../standing { Standing, assess, cents_earned, exact_wages, hours_worked, is_assessed }
+import ../timesheets { is_true_timesheet, read_corrections, read_entries, read_timesheets }
 import ../units { Day }
+
+// `faulty` has a timesheet and its corrections. `right` has the true timesheet, and no corrections.
+pub proof fn corrected_is_as_if_always_right(
+  faulty: Sheets,
+  right: Sheets,
+  program: Program,
+  today: Day,
+  key: Text,
+) {
+  require differ_only_in_work(faulty, right)
+  require read_roster(faulty, program.categories, today) returns _
+  require read_roster(right, program.categories, today) returns _
+  require is_true_timesheet(read_entries(right), read_entries(faulty), read_corrections(faulty))
+  require read_corrections(right).is_empty()
+
+  spec corrected = read_roster(faulty, program.categories, today).apprentices.get(key)
+  spec always_right = read_roster(right, program.categories, today).apprentices.get(key)
+  claim (corrected is none) == (always_right is none)
+  claim if corrected is some(a) and always_right is some(b) {
+    if assess(program, a, today) returns one {
+      if assess(program, b, today) returns other { one == other }
+    }
+  }
+
+  timesheets.true_timesheets_agree(
+    read_timesheets(faulty).entries,
+    read_timesheets(right).entries,
+    read_entries(right),
+    read_entries(faulty),
+    read_corrections(faulty),
+  )
+  roster.same_entries_give_same_records(faulty, right, program.categories, today)
+  if corrected is some(a) and always_right is some(b) {
+    same_records_give_same_standing(program, a, b, today)
+    if assess(program, a, today) returns one and assess(program, b, today) returns other {
+      prove is_assessed(one, program, a, today)
+      prove is_assessed(other, program, b, today)
+      prove one == other
+    }
+  }
+}
 
 // `assess` claims `is_assessed`, which leaves only one answer for given records.
 pub proof fn same_records_give_same_standing(

@@ -57,3 +57,32 @@ proof fn count_in_slot(
     prove every pair in pairs { not is_counted(pair.value.entry) }
   }
 }
+
+// The entries without their places, which are only for messages.
+pub spec fn cells_of(entries: [Entry]) -> [(Slot, Hours)] {
+  entries.map(entry => (entry.slot, entry.hours))
+}
+
+// A timesheet that needs no corrections is read as the one that has them is, except for its order.
+pub proof fn true_timesheets_agree(
+  one: [Entry],
+  other: [Entry],
+  right: [Entry],
+  entries: [Entry],
+  corrections: [Correction],
+) {
+  require is_true_timesheet(right, entries, corrections)
+  require is_true_timesheet(one, entries, corrections), is_true_timesheet(other, right, [])
+  require every entry in one + other { entry.hours != 0 }
+
+  claim is_permutation(cells_of(one), cells_of(other))
+
+  prove every cells in cells_of(one) + cells_of(other) {
+    cells_of(one).count_of(cells) == cells_of(other).count_of(cells)
+  } by {
+    prove cells.1 != 0
+    prove cells_of(one).count_of(cells) == times_listed(one, cells.0, cells.1)
+    prove cells_of(other).count_of(cells) == times_listed(other, cells.0, cells.1)
+    prove times_listed(other, cells.0, cells.1) == times_listed(right, cells.0, cells.1)
+  }
+}
