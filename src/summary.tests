@@ -1,204 +1,11 @@
-// Compares the whole report with a model that walks through the calendar a day at a time, and calls
-// none of the program's rules. The model is given the true timesheets. The program is given faulty
-// ones with their corrections, and gets every file's rows in a random order.
-import random { Rng }
-import time { Date }
+// Compares the whole report on everyone with the day-by-day model.
+import random
 import ./helpers { sheets_with }
+import ./model {
+  World, date, last_day, model_amounts, model_walk, plain_lines, random_world, rows_for, two_places,
+}
 import ./read_program { read_program }
 import ./roster { read_roster }
-import ./sheets { Sheet }
-
-// Days count from December 1, 2027, so a run takes in a new year and a leap day. Hours are in
-// hundredths and money is in cents.
-const month_lengths = [31, 31, 29, 31, 30, 31, 30, 31, 31, 30, 31, 30]
-const last_day = 200
-const category_count = 3
-
-data Rung { rate: Int, work: Int, class: Int, months: Int }
-data World { rungs: List<Rung>, caps: List<Int>, people: List<Person> }
-
-// `work` and `classes` have an item for each day. A paycheck is its first day, last day and amount.
-data Person {
-  name: Text,
-  start: Int,
-  work: List<List<Int>>,
-  classes: List<Int>,
-  leave: List<(Int, Int?)>,
-  paychecks: List<(Int, Int, Int)>,
-  back_pay: List<Int>,
-}
-
-fn date(day: Int) -> Date {
-  Date.of(2027, 12, 1)?.plus_days(day) else panic("that's a date")
-}
-
-fn two_places(hundredths: Int) -> Text { Usd.units(hundredths).text() }
-
-// Hours are often whole, so that a total often lands exactly on a requirement or a cap.
-fn some_hours(edit rng: Rng, one_in: Int) -> Int {
-  if rng.below(one_in) > 0 {
-    0
-  } else if rng.below(8) == 0 {
-    rng.below(801)
-  } else {
-    rng.below(9) * 100
-  }
-}
-
-fn random_world(edit rng: Rng) -> World {
-  caps = List.filled_by(category_count, _ => rng.below(120) * 100)
-  var rungs: List<Rung> = [Rung { rate: 1500 + rng.below(500), work: 0, class: 0, months: 0 }]
-  for at in 0..rng.below(5) {
-    below = rungs[at]
-    rungs.push(Rung {
-      rate: below.rate + rng.below(300),
-      work: min(below.work + rng.below(70) * 100, caps.sum()),
-      class: below.class + rng.below(20) * 100,
-      months: below.months + rng.below(3),
-    })
-  }
-
-  World { rungs, caps, people: [random_person(edit rng, "Ana"), random_person(edit rng, "Bo")] }
-}
-
-fn random_person(edit rng: Rng, name: Str) -> Person {
-  start = if rng.below(2) == 0 { [29, 30, 60, 61, 90][rng.below(5)] } else { rng.below(90) }
-  work = List.filled_by(last_day + 1, day => {
-    List.filled_by(category_count, _ => if day < start { 0 } else { some_hours(edit rng, 5) })
-  })
-
-  classes =
-    List.filled_by(last_day + 1, day => if day < start { 0 } else { some_hours(edit rng, 7) })
-  var leave = List<(Int, Int?)>()
-  for _ in 0..rng.below(4) {
-    from = rng.below(last_day)
-    leave.push((from, if rng.below(10) == 0 { none } else { from + rng.below(30) }))
-  }
-
-  var paychecks = List<(Int, Int, Int)>(), from = start - rng.below(7)
-  while from + 13 <= last_day {
-    if rng.below(6) > 0 { paychecks.push((from, from + 13, rng.below(130_000))) }
-    from += 14
-  }
-
-  back_pay = List.filled_by(rng.below(3), _ => rng.below(60_000) - 10_000)
-  Person { name, start, work, classes, leave, paychecks, back_pay }
-}
-
-fn rows_for(world: World, edit rng: Rng) -> List<(Sheet, Text)> {
-  var fixed = List<(Sheet, Text)>(), records = List<(Sheet, Text)>()
-  for at, rung in world.rungs {
-    figures = [rung.rate, rung.work, rung.class].map(n => two_places(n)).join(",")
-    fixed.push((:wage_table, "{at + 1},{figures},{rung.months}"))
-  }
-
-  for at, cap in world.caps { records.push((:categories, "c{at},{two_places(cap)}")) }
-  for person in world.people {
-    fixed.push((:apprentices, "{person.name},{date(person.start)}"))
-    records.append(timesheet_rows(person, edit rng))
-    records.append(other_rows(person))
-  }
-
-  rng.shuffle(edit records)
-  fixed + records
-}
-
-// Some entries begin wrong or missing, and some of those have a wrong correction too.
-fn timesheet_rows(person: Person, edit rng: Rng) -> List<(Sheet, Text)> {
-  var rows = List<(Sheet, Text)>()
-  for day, categories in person.work {
-    for at, hours in categories {
-      slot = "{person.name},{date(day)},c{at}"
-      if rng.below(20) > 0 {
-        if hours > 0 { rows.push((:timesheets, "{slot},{two_places(hours)}")) }
-        continue
-      }
-
-      for _ in 0..rng.below(3) { rows.push((:timesheets, "{slot},{rng.below(40)}")) }
-      if rng.below(2) == 0 {
-        rows.push((:corrections, "{slot},{rng.below(40)},{date(day + 1)}"))
-      }
-
-      rows.push((:corrections, "{slot},{two_places(hours)},{date(day + 2)}"))
-    }
-  }
-
-  rows
-}
-
-fn other_rows(person: Person) -> List<(Sheet, Text)> {
-  name = person.name
-  var rows = List<(Sheet, Text)>()
-  for day, hours in person.classes {
-    if hours > 0 {
-      rows.push((:classes, "{name},{date(day)},{two_places(hours)}"))
-    }
-  }
-
-  for (from, to) in person.leave {
-    rows.push((:leave, "{name},{date(from)},{to.map(day => "{date(day)}") else ""}"))
-  }
-
-  for (from, to, amount) in person.paychecks {
-    rows.push((:pay, "{name},{date(from)},{date(to)},{two_places(amount)}"))
-  }
-
-  for at, amount in person.back_pay {
-    rows.push((:back_pay, "{name},{date(150 + at * 99)},{two_places(amount)}"))
-  }
-
-  rows
-}
-
-// The days from `start` to the same date `months` later, or to the end of a month that's too short.
-fn model_days_needed(start: Int, months: Int) -> Int {
-  var month = 0
-  while month_lengths[..month + 1].sum() <= start { month += 1 }
-  into_month = min(start - month_lengths[..month].sum(), month_lengths[month + months] - 1)
-  month_lengths[..month + months].sum() + into_month - start
-}
-
-// Returns the day on which each step was reached, and each day's wages in hundredths of a cent.
-fn model_walk(world: World, person: Person) -> (List<Int>, List<Int>) {
-  var reached = List<Int>(), wages = List.filled(last_day + 1, 0)
-  var room = copy world.caps, counted = 0, attended = 0, served = 0
-  for day in person.start..=last_day {
-    for at, hours in person.work[day] {
-      counts = min(hours, room[at])
-      counted += counts
-      room[at] -= counts
-    }
-
-    attended += person.classes[day]
-    while world.rungs.get(reached.size) is some(next)
-        and counted >= next.work
-        and attended >= next.class
-        and served >= model_days_needed(person.start, next.months) {
-      reached.push(day)
-    }
-
-    wages[day] = person.work[day].sum() * world.rungs[reached.size - 1].rate
-    if not person.leave.any(((from, to)) => from <= day <= (to else last_day)) { served += 1 }
-  }
-
-  (reached, wages)
-}
-
-// Returns the amounts of the back pay table. Wages are rounded wherever a paycheck begins or ends.
-fn model_amounts(person: Person, wages: [Int]) -> List<Int> {
-  var earned = 0, unrounded = 0
-  for day, amount in wages {
-    unrounded += amount
-    if person.paychecks.any(((from, to, _)) => day == from - 1 or day == to) {
-      earned += (unrounded + 50) / 100
-      unrounded = 0
-    }
-  }
-
-  paid = person.paychecks.sum(paycheck => paycheck.2)
-  short = earned - paid - person.back_pay.sum()
-  [earned, paid, person.back_pay.sum(), max(short, 0), max(-short, 0), (unrounded + 50) / 100]
-}
 
 fn model_report(world: World) -> List<Text> {
   var steps: List<Text> = ["Steps reached by {date(last_day)}", "Apprentice Step Rate From"]
@@ -231,6 +38,5 @@ test "corrected records give the report that the model gives for the true ones" 
   table_of_wages = read_program(files)
   everyone = read_roster(files, table_of_wages.categories, today)
   report = summary(table_of_wages, everyone.apprentices.values(), today)
-  expect report.replace(",", "").lines().map(line => line.words().list().join(" "))
-    == model_report(world)
+  expect plain_lines(report) == model_report(world)
 }
