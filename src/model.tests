@@ -8,7 +8,7 @@ import ./units { Usd }
 
 // Days count from December 1, 2027, so a run takes in a new year and a leap day. Hours are in
 // hundredths and money is in cents.
-const month_lengths = [31, 31, 29, 31, 30, 31, 30, 31, 31, 30, 31, 30]
+const month_lengths = [31, 31, 29, 31, 30, 31, 30, 31, 31, 30, 31, 30, 31, 31, 28]
 pub const last_day = 200
 const category_count = 3
 
@@ -60,7 +60,12 @@ pub fn random_world(edit rng: Rng) -> World {
 }
 
 fn random_person(edit rng: Rng, name: Str) -> Person {
-  start = if rng.below(2) == 0 { [29, 30, 60, 61, 90][rng.below(5)] } else { rng.below(90) }
+  start = match rng.below(9) {
+    0..=3 => [29, 30, 60, 61, 90][rng.below(5)]  // at or near the end of a month
+    4..=7 => rng.below(90)
+    else => last_day - 2 + rng.below(5)  // only just, or not yet
+  }
+
   work = List.filled_by(last_day + 1, day => {
     List.filled_by(category_count, _ => if day < start { 0 } else { some_hours(edit rng, 5) })
   })
@@ -73,10 +78,16 @@ fn random_person(edit rng: Rng, name: Str) -> Person {
     leave.push((from, if rng.below(10) == 0 { none } else { from + rng.below(30) }))
   }
 
-  var paychecks = List<(Int, Int, Int)>(), from = start - rng.below(7)
-  while from + 13 <= last_day {
-    if rng.below(6) > 0 { paychecks.push((from, from + 13, rng.below(130_000))) }
-    from += 14
+  // Payroll may skip a period or a few days, and may have stopped long ago.
+  length = [14, 14, 7, 1][rng.below(4)]
+  paid_through = if rng.below(4) == 0 { rng.below(last_day) } else { last_day }
+  var paychecks = List<(Int, Int, Int)>(), from = start - rng.below(min(length, 7))
+  while from + length - 1 <= paid_through {
+    if rng.below(6) > 0 {
+      paychecks.push((from, from + length - 1, rng.below(9300 * length)))
+    }
+
+    from += length + if rng.below(6) == 0 { rng.below(3) } else { 0 }
   }
 
   back_pay = List.filled_by(rng.below(3), _ => rng.below(60_000) - 10_000)
@@ -124,6 +135,13 @@ fn timesheet_rows(person: Person, edit rng: Rng) -> List<(Sheet, Text)> {
   rows
 }
 
+pub fn leave_row(person: Person, period: (Int, Int?)) -> Text {
+  "{person.name},{date(period.0)},{period.1.map(day => "{date(day)}") else ""}"
+}
+
+// The second payment is dated after today.
+pub fn back_pay_date(at: Int) -> Date { date(150 + at * 99) }
+
 fn other_rows(person: Person) -> List<(Sheet, Text)> {
   name = person.name
   var rows = List<(Sheet, Text)>()
@@ -133,32 +151,35 @@ fn other_rows(person: Person) -> List<(Sheet, Text)> {
     }
   }
 
-  for (from, to) in person.leave {
-    rows.push((:leave, "{name},{date(from)},{to.map(day => "{date(day)}") else ""}"))
-  }
-
+  for period in person.leave { rows.push((:leave, leave_row(person, period))) }
   for (from, to, amount) in person.paychecks {
     rows.push((:pay, "{name},{date(from)},{date(to)},{two_places(amount)}"))
   }
 
   for at, amount in person.back_pay {
-    rows.push((:back_pay, "{name},{date(150 + at * 99)},{two_places(amount)}"))
+    rows.push((:back_pay, "{name},{back_pay_date(at)},{two_places(amount)}"))
   }
 
   rows
 }
 
 // The days from `start` to the same date `months` later, or to the end of a month that's too short.
-fn model_days_needed(start: Int, months: Int) -> Int {
+pub fn model_days_needed(start: Int, months: Int) -> Int {
   var month = 0
   while month_lengths[..month + 1].sum() <= start { month += 1 }
   into_month = min(start - month_lengths[..month].sum(), month_lengths[month + months] - 1)
   month_lengths[..month + months].sum() + into_month - start
 }
 
-// Returns the day on which each step was reached, and each day's wages in hundredths of a cent.
-pub fn model_walk(world: World, person: Person) -> (List<Int>, List<Int>) {
-  var reached = List<Int>(), wages = List.filled(last_day + 1, 0)
+// The hours that had counted and been attended by the end of a day, and the days served before it.
+pub data Totals { day: Int, counted: Int, attended: Int, served: Int }
+
+// The day on which each step was reached, each day's wages in hundredths of a cent, and the totals
+// on each day since the start.
+pub data Walk { reached: List<Int>, wages: List<Int>, totals: List<Totals> }
+
+pub fn model_walk(world: World, person: Person) -> Walk {
+  var reached = List<Int>(), wages = List.filled(last_day + 1, 0), totals = List<Totals>()
   var room = copy world.caps, counted = 0, attended = 0, served = 0
   for day in person.start..=last_day {
     for at, hours in person.work[day] {
@@ -168,6 +189,7 @@ pub fn model_walk(world: World, person: Person) -> (List<Int>, List<Int>) {
     }
 
     attended += person.classes[day]
+    totals.push(Totals { day, counted, attended, served })
     while world.rungs.get(reached.size) is some(next)
         and counted >= next.work
         and attended >= next.class
@@ -179,7 +201,7 @@ pub fn model_walk(world: World, person: Person) -> (List<Int>, List<Int>) {
     if not person.leave.any(((from, to)) => from <= day <= (to else last_day)) { served += 1 }
   }
 
-  (reached, wages)
+  Walk { reached, wages, totals }
 }
 
 // Returns the amounts of the back pay table. Wages are rounded wherever a paycheck begins or ends.

@@ -16,12 +16,12 @@ fn model_report(world: World) -> List<Text> {
   ]
   var totals = List.filled(6, 0)
   for person in world.people {
-    (reached, wages) = model_walk(world, person)
-    for at, day in reached {
+    walk = model_walk(world, person)
+    for at, day in walk.reached {
       steps.push("{person.name} {at + 1} {two_places(world.rungs[at].rate)} {date(day)}")
     }
 
-    amounts = model_amounts(person, wages)
+    amounts = model_amounts(person, walk.wages)
     for at, amount in amounts { totals[at] += amount }
     money.push("{person.name} {amounts.map(n => two_places(n)).join(" ")}")
   }
