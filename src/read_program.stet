@@ -4,6 +4,12 @@ import ./program { Category, Program, Step }
 import ./sheets { Place, Sheets }
 
 pub fn read_program(files: Sheets) -> Program {
+  // No row is skipped, changed or moved.
+  claim if succeeds {
+    result.steps == sheets.rows<Step>(files, :wage_table).map(row => row.value)
+      and result.categories == sheets.rows<Category>(files, :categories).map(row => row.value)
+  }
+
   categories = read_categories(files)
   var steps = List<Step>()
   for row in sheets.rows<Step>(files, :wage_table) {
@@ -48,6 +54,10 @@ fn objection(step: Step, earlier: [Step], categories: [Category]) -> Text? {
 }
 
 fn read_categories(files: Sheets) -> List<Category> {
+  claim if succeeds {
+    result == sheets.rows<Category>(files, :categories).map(row => row.value)
+  }
+
   var categories = List<Category>()
   for row in sheets.rows<Category>(files, :categories) {
     if categories.any(other => is_same_name(other.name, row.value.name)) {

@@ -5,7 +5,7 @@ part proofs/timesheets
 import csv
 import time { Date }
 import unicode
-import ./sheets { Place, Sheets }
+import ./sheets { Place, Row, Sheets }
 import ./units { Day, Hours, Name }
 
 // What an entry is for. The names are in the form in which they're compared.
@@ -72,7 +72,37 @@ pub fn read_timesheets(files: Sheets) -> Timesheets {
   }
 }
 
+// Whether `entry` is what a row with these cells says.
+spec fn is_row(entry: Entry, apprentice: Str, date: Date, category: Str, hours: Hours) -> Bool {
+  entry.slot.apprentice == unicode.name_key(apprentice)
+    and entry.slot.date == date
+    and entry.slot.category == unicode.name_key(category)
+    and entry.hours == hours
+}
+
+spec fn are_entries(entries: [Entry], rows: [Row<TimesheetRow>]) -> Bool {
+  entries.size == rows.size and every at, row in rows {
+    cells = row.value
+    is_row(entries[at], cells.apprentice, cells.date, cells.category, cells.hours)
+      and entries[at].place == row.place
+  }
+}
+
+spec fn are_corrections(corrections: [Correction], rows: [Row<CorrectionRow>]) -> Bool {
+  corrections.size == rows.size and every at, row in rows {
+    (cells, correction) = (row.value, corrections[at])
+    is_row(correction.entry, cells.apprentice, cells.date, cells.category, cells.hours)
+      and correction.entry.place == row.place
+      and correction.made == time.epoch_day(cells.corrected_on)
+      and correction.apprentice == cells.apprentice
+  }
+}
+
 pub fn read_entries(files: Sheets) -> List<Entry> {
+  claim if succeeds {
+    are_entries(result, sheets.rows<TimesheetRow>(files, :timesheets))
+  }
+
   sheets.rows<TimesheetRow>(files, :timesheets).map(row => Entry {
     slot: slot(row.value.apprentice, row.value.date, row.value.category),
     hours: row.value.hours,
@@ -89,10 +119,16 @@ spec fn has_no_ties(corrections: [Correction]) -> Bool {
 }
 
 pub fn read_corrections(files: Sheets) -> List<Correction> {
+  claim if succeeds {
+    are_corrections(result, sheets.rows<CorrectionRow>(files, :corrections))
+  }
+
   claim if succeeds { has_no_ties(result) }
 
   var corrections = List<Correction>(), lines = Map<(Slot, Day), Int>()
-  for row in sheets.rows<CorrectionRow>(files, :corrections) {
+  rows = sheets.rows<CorrectionRow>(files, :corrections)
+  for done, row in rows {
+    invariant are_corrections(corrections, rows[..done])
     invariant has_no_ties(corrections)
     invariant every earlier in corrections { lines.has((earlier.entry.slot, earlier.made)) }
 
