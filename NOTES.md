@@ -21,7 +21,8 @@ None.
   on the timesheet, in a category whose cap is 0.
 - An apprentice's overpayment in one pay period offsets their own shortfall in another.
 - One wage table covers all dates, so editing a rate changes what was earned in the past too.
-- Headings may be in any order or case, and extra columns are ignored. Files are UTF-8.
+- Headings may be in any order or case, and extra columns are ignored, but two columns with the same
+  heading are refused. Files are UTF-8.
 - Names of apprentices, categories and steps match whatever their case.
 - Only the wage table's rows have to be in order. No step may pay or require less than the one before,
   or require more work hours than the caps add up to.

@@ -117,6 +117,14 @@ test "an apprentice who hasn't started has reached no step" with scenarios {
   })
 }
 
+test "months that run past the end of the calendar are never met" with scenarios {
+  with_example(() => {
+    add_row("wage_table.csv", "4,30,90,12,1000000")
+    expect run_command("{command} --apprentice Ana").stdout
+      .contains("\n4     30.00  not yet     14.00 to go     3.00 to go       never\n")
+  })
+}
+
 // Returns Ben's back pay: earned, wages paid, issued, owed, overpaid and awaiting payroll.
 fn bens_pay() -> Text {
   report = run_command(command).stdout
@@ -409,6 +417,96 @@ test "a mistake in the records stops the report" with scenarios {
       exit_code: 1,
       stderr: "wagestep: back_pay.csv, line 3: Anna isn't in apprentices.csv\n",
     }
+  })
+}
+
+// For each file, a row that could be added to `small_program`.
+const good_rows: List<(Sheet, Text)> = [
+  (:wage_table, "3,25.00,30,2,1"),
+  (:categories, "safety,10"),
+  (:apprentices, "Cy,2026-01-05"),
+  (:timesheets, "Ana,2026-01-05,wiring,8"),
+  (:corrections, "Ana,2026-01-06,wiring,6,2026-03-01"),
+  (:classes, "Ana,2026-01-05,3"),
+  (:leave, "Ana,2026-02-02,2026-02-06"),
+  (:pay, "Ana,2026-02-01,2026-02-28,100.00"),
+  (:back_pay, "Ana,2026-03-01,16.00"),
+]
+
+// Returns the complaint about the files, or "accepted".
+fn complaint_about(files: Sheets) -> Text {
+  _ = report(files, none, day("2026-04-03")) catch sheets.Problem(problem) { return "{problem}" }
+  "accepted"
+}
+
+// What a spreadsheet or a hurried typist might put in a column, but which has no one meaning.
+fn bad_cells(column: Str) -> List<Text> {
+  match column {
+    "apprentice" | "category" | "step" => ["", " "]
+    "date" | "start" | "from" | "to" | "corrected_on" => [
+      "", "2026-02-30", "2026-2-3", "02/03/2026", "46056", "n/a",
+    ]
+    "months" => ["", "1.5", "six"]
+    else => ["", "8.125", `"8,5"`, "8:30", "1e1", "$8", "(8)", "#REF!", "99999999999999999999"]
+  }
+}
+
+test "a cell that can't be understood stops the report, in every column of every file" {
+  expect good_rows.map(row => row.0) == Sheet.all
+
+  (sheet, row) = good_rows[each(0..good_rows.size)]
+  expect complaint_about(sheets_with(small_program + [(sheet, row)])) == "accepted"
+
+  earlier_lines = sheets_with(small_program)[sheet].lines().map(line => Text(line))
+  for at, column in earlier_lines[0].split(',').list() {
+    for cell in bad_cells(column) {
+      if (sheet, column, cell[..]) is (:leave, "to", "") { continue }  // Its end isn't known yet.
+
+      var cells = row.split(',').map(good => Text(good))
+      cells[at] = cell
+      complaint = complaint_about(sheets_with(small_program + [(sheet, cells.join(","))]))
+      expect complaint.starts_with("{sheet.file_name()}, line {earlier_lines.size + 1}: {column}: ")
+    }
+  }
+}
+
+test "a row with a cell too many or too few stops the report, in every file" {
+  (sheet, row) = good_rows[each(0..good_rows.size)]
+  line = sheets_with(small_program)[sheet].lines().size + 1
+  expect complaint_about(
+    sheets_with(small_program + [(sheet, each("{row},1", Text(row.cut_last(',').0)))])
+  ) == "{sheet.file_name()}, line {line}: a row has a different number of cells than the header"
+}
+
+test "a heading that's missing or repeated stops the report, even in a file with no rows" {
+  sheet = each(Sheet.all)
+  headings = Text(sheets_with([])[sheet].trim())
+  var files = sheets_with(small_program)
+  for column in headings.split(',') {
+    files[sheet] = headings.split(',').filter(other => other != column).join(",")
+    expect complaint_about(files) == "{sheet.file_name()}, line 1: there's no column named {column}"
+
+    files[sheet] = "{headings}, {column.upper_ascii()}"
+    expect complaint_about(files) == "{sheet.file_name()}, line 1: two columns have the same name"
+  }
+}
+
+test "no file is optional, and one that isn't UTF-8 isn't guessed at" with scenarios {
+  file = each(Sheet.all).file_name()
+  scenarios.run(main, autostart: false, () => {
+    for (name, bytes) in example {
+      if name != file { write_file("example/{name}", bytes) }
+    }
+
+    expect run_command(command) == CommandResult {
+      exit_code: 2,
+      stderr: "wagestep: example/{file}: no such file or folder\n",
+    }
+
+    latin_1: [u8] = ['J', 'o', 's', 0xe9]
+    write_file("example/{file}", latin_1)
+    expect run_command(command)
+      == CommandResult { exit_code: 2, stderr: "wagestep: example/{file}: it isn't UTF-8 text\n" }
   })
 }
 

@@ -27,6 +27,12 @@ expect_exit 0 "$PROGRAM" records
 grep -qF "Steps reached by $before" out || expect_text out "Steps reached by $(date +%F)"
 expect_text out 'Ana         2     22.00  2026-02-10'
 
+# A report that couldn't be written mustn't look like a success.
+if [ -w /dev/full ]; then
+  expect_exit 3 sh -c '"$PROGRAM" records > /dev/full'
+  expect_text err 'output was lost'
+fi
+
 # No file is optional, or back pay that was issued could be owed again.
 mv records/back_pay.csv records/backpay.csv
 expect_exit 2 "$PROGRAM" records
