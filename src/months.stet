@@ -28,7 +28,6 @@ pub fn days_in_months(start: Day, months: Months) -> Int? {
   claim if result is some(days) { days == days_to_serve(start, months) }
   claim (result is none) == (start + days_to_serve(start, months) > last_day)
 
-  proof time.date_round_trip_from_day(start)
   proof months_add_up(Date.from_day_number(start), months)
   anniversary = try Date.from_day_number(start).plus_months(months)
   anniversary.day_number() - start

@@ -125,11 +125,6 @@ pub fn ledger(shifts: [Shift], paychecks: [Paycheck], start: Day, today: Day) ->
     invariant next == if at == 0 { start } else { paychecks[at - 1].to + 1 }
     invariant every done in paychecks[..at] { done.to < next }
     invariant periods.sum(period => period.hours.units) == hours_between(shifts, start, next - 1)
-    invariant periods.map(period => span_of(period)) == spans(paychecks[..at], start)
-    invariant every done in paychecks[..at] {
-      any period in periods { is_for(period, done) }
-    }
-
     invariant periods.count(period => period.paid is not none) == at
     invariant periods.sum(period => (period.paid else 0).units)
       == paychecks[..at].sum(done => done.amount.units)

@@ -132,8 +132,6 @@ fn Roster.add_strays(edit self, strays: [Correction], category_keys: [Text]) {
   claim if succeeds { gained_only_strays(old self, self) }
 
   for stray in strays {
-    invariant gained_only_strays(old self, self)
-
     place = stray.entry.place
     edit apprentice = @named(stray.apprentice, place)
     if not category_keys.has(stray.entry.slot.category) {

@@ -129,7 +129,6 @@ pub fn read_corrections(files: Sheets) -> List<Correction> {
   rows = sheets.rows<CorrectionRow>(files, :corrections)
   for done, row in rows {
     invariant are_corrections(corrections, rows[..done])
-    invariant has_no_ties(corrections)
     invariant every earlier in corrections { lines.has((earlier.entry.slot, earlier.made)) }
 
     CorrectionRow { apprentice, date, category, hours, corrected_on } = row.value

@@ -3,13 +3,13 @@
 import ../apprentice { Apprentice, have_same_records }
 import ../earnings { rate_due }
 import ../months { days_to_serve }
-import ../pay { span_of, spans }
+import ../pay { spans }
 import ../program { Program, Step }
-import ../progress { attended_by, counted_by, served_before, worked_by }
+import ../progress { attended_by, counted_by, served_before }
 import ../raises { Milestones, is_dated, is_first_day, qualifies }
 import ../roster { differ_only_in_work, read_roster }
 import ../sheets { Sheets }
-import ../standing { Standing, assess, cents_earned, exact_wages, hours_worked, is_assessed }
+import ../standing { Standing, assess, cents_earned, hours_worked, is_assessed }
 import ../timesheets { is_true_timesheet, read_corrections, read_entries, read_timesheets }
 import ../units { Day }
 
@@ -46,11 +46,6 @@ pub proof fn corrected_is_as_if_always_right(
   roster.same_entries_give_same_records(faulty, right, program.categories, today)
   if corrected is some(a) and always_right is some(b) {
     same_records_give_same_standing(program, a, b, today)
-    if assess(program, a, today) returns one and assess(program, b, today) returns other {
-      prove is_assessed(one, program, a, today)
-      prove is_assessed(other, program, b, today)
-      prove one == other
-    }
   }
 }
 
@@ -75,10 +70,6 @@ pub proof fn same_records_give_same_standing(
 proof fn same_hours_count(program: Program, a: Apprentice, b: Apprentice, day: Int) {
   require have_same_records(a, b)
   claim counted_by(program.categories, a.work, day) == counted_by(program.categories, b.work, day)
-
-  prove every at in 0..program.categories.size {
-    worked_by(a.work, at, day) == worked_by(b.work, at, day)
-  }
 }
 
 proof fn same_dates(
@@ -97,8 +88,6 @@ proof fn same_dates(
 
   prove every day: Int {
     counted_by(program.categories, a.work, day) == counted_by(program.categories, b.work, day)
-  } by {
-    same_hours_count(program, a, b, day)
   }
 
   only_one_first_day(
@@ -133,9 +122,6 @@ proof fn only_one_first_day(
 ) {
   require is_first_day(one, start, today, holds), is_first_day(other, start, today, holds)
   claim one == other
-
-  if one is some(first) { prove holds(first) }
-  if other is some(first) { prove holds(first) }
 }
 
 proof fn same_rate(program: Program, a: Apprentice, b: Apprentice, day: Int) {
@@ -143,9 +129,6 @@ proof fn same_rate(program: Program, a: Apprentice, b: Apprentice, day: Int) {
   claim rate_due(program, a, day) == rate_due(program, b, day)
 
   same_hours_count(program, a, b, day)
-  prove every step in program.steps {
-    qualifies(program.categories, step, a, day) == qualifies(program.categories, step, b, day)
-  }
 }
 
 proof fn same_wages(program: Program, a: Apprentice, b: Apprentice, from: Int, to: Int) {
@@ -162,8 +145,6 @@ proof fn same_wages(program: Program, a: Apprentice, b: Apprentice, from: Int, t
   } else {
     0
   })
-
-  prove exact_wages(program, a, from, to) == exact_wages(program, b, from, to)
 }
 
 proof fn one_standing(
@@ -182,8 +163,6 @@ proof fn one_standing(
     same_dates(program, program.steps[at], a, b, today, one.steps[at].1, other.steps[at].1)
   }
 
-  prove one.steps == other.steps
-
   prove every from: Int, to: Int {
     hours_worked(a, from, to) == hours_worked(b, from, to)
       and cents_earned(program, a, from, to) == cents_earned(program, b, from, to)
@@ -191,18 +170,9 @@ proof fn one_standing(
     same_wages(program, a, b, from, to)
   }
 
-  prove one.ledger.periods.size == other.ledger.periods.size
-  prove every at, period in one.ledger.periods {
-    span_of(period) == span_of(other.ledger.periods[at])
-  }
-
-  prove one.ledger.periods == other.ledger.periods
-  prove one.ledger.awaiting == other.ledger.awaiting
-
   sum_same(
     spans(a.paychecks, a.start),
     span => cents_earned(program, a, span.from, span.to),
     span => cents_earned(program, b, span.from, span.to),
   )
-  prove one.balance == other.balance
 }

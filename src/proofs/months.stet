@@ -13,7 +13,7 @@ spec fn first_day_of(month: Int) -> Int {
 
 proof fn next_month(month: Int) {
   require 0 <= month < month_count
-  claim first_day_of(month + 1) == first_day_of(month) + length_of(month) by { cases month % 12 }
+  claim first_day_of(month + 1) == first_day_of(month) + length_of(month)
 }
 
 proof fn later_month(first: Int, months: Int) {
@@ -37,6 +37,7 @@ proof fn months_add_up(date: Date, months: Months) {
         == whole_months(month_of(date), months) + later.day - date.day
     }
   } by {
+    // Each date is some days into its month, and the months' first days are whole months apart.
     into_month(date)
     into_month(later)
     later_month(month_of(date), months)
@@ -45,7 +46,6 @@ proof fn months_add_up(date: Date, months: Months) {
   claim if month_of(date) + months >= month_count {
     time.epoch_day(date) + whole_months(month_of(date), months) >= last_day + date.day
   } by {
-    into_month(date)
     later_month(month_of(date), month_count - month_of(date))
     prove whole_months(month_of(date), months)
       >= whole_months(month_of(date), month_count - month_of(date))

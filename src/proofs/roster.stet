@@ -85,8 +85,6 @@ proof fn same_start(one: Roster, other: Roster, rows: [Row<ApprenticeRow>], key:
 proof fn same_paychecks(one: [Paycheck], other: [Paycheck]) {
   require as_cells(one) == as_cells(other)
   claim one == other
-
-  prove every at in 0..one.size { as_cells(one)[at] == as_cells(other)[at] }
 }
 
 proof fn same_work(
@@ -107,7 +105,5 @@ proof fn same_work(
   } by {
     prove times_entered(ones, key, work, category_keys)
       == cells_of(ones).count(cells => is_entry_of(cells.0, cells.1, key, work, category_keys))
-    prove times_entered(others, key, work, category_keys)
-      == cells_of(others).count(cells => is_entry_of(cells.0, cells.1, key, work, category_keys))
   }
 }

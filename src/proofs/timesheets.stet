@@ -80,9 +80,7 @@ pub proof fn true_timesheets_agree(
   prove every cells in cells_of(one) + cells_of(other) {
     cells_of(one).count_of(cells) == cells_of(other).count_of(cells)
   } by {
-    prove cells.1 != 0
     prove cells_of(one).count_of(cells) == times_listed(one, cells.0, cells.1)
     prove cells_of(other).count_of(cells) == times_listed(other, cells.0, cells.1)
-    prove times_listed(other, cells.0, cells.1) == times_listed(right, cells.0, cells.1)
   }
 }
