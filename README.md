@@ -78,25 +78,48 @@ and nothing once that's issued:
   add its period to pay.csv with an amount of 0, and it becomes owed.
 
 ## What's proved and what's tested
-Proved, for any records that have been read in:
-- A step is reached on the first day that its capped work hours, classroom hours and days served are
-  all enough. Turning its months into a number of days is only tested.
-- No day of leave counts as served, and work in a category that's already full brings no raise closer.
-- Each timesheet entry is priced once and in full, at the best rate earned by its day.
-- Each pay period's earnings are right to the nearest cent. The hours in the periods and those awaiting
-  payroll add up to the hours worked, and the periods' wages paid add up to the paychecks.
-- What's owed or overpaid is earnings less wages and back pay issued. Issuing back pay lowers what's
-  owed by just that amount, down to 0.
-- After corrections, a corrected entry holds only its latest correction, and no other entry is lost.
+The proofs begin with the files' rows, once their cells have been read as names, dates and numbers.
+They end with each apprentice's dates and amounts, before those are printed. They cover any records,
+and speak of the runs that reach an answer.
+
+**Proved, about the records:**
+- Every step and category is kept as it's listed. Every class, leave, paycheck and payment of back pay
+  goes once to the apprentice that it names and to nobody else, or it stops the report.
+- After corrections, a corrected entry is there once with its latest hours, or is gone if those are 0.
+  No other entry with hours is lost or doubled, and each goes once to its own apprentice.
+- The corrected timesheet is refused exactly when it has an unlisted name, a date before the start or
+  after today, hours outside 0 to 24, a repeated entry or more than 24 hours in a day.
 - Every correction of 0 hours that has nothing to remove is found, and no other is taken for one. It's
   refused if its apprentice or category isn't listed, and is otherwise noted for its apprentice.
-  Printing that under "To check" is only tested.
 
-Only tested: reading the files and refusing other mistakes, passing the results from one of those
-stages to the next, and printing the reports. One test gives the program faulty, shuffled timesheets
-with their corrections, and compares the report on everyone with a day-by-day model of the true ones.
-Another draws corrections with wrong names and dates, and checks the whole report or refusal. A script
-runs four years of full-time records for 200 apprentices, which takes about a second.
+**Proved, about the dates and amounts:**
+- A step is reached on the first day that its capped work hours, classroom hours and months are all
+  enough, and each of those three has the first day that it was met. Months are counted as "How it
+  counts" says, and each takes from 28 to 31 days of service.
+- No day of leave counts as served or is taken off twice, and work in a category that's already full
+  brings no raise closer.
+- Each timesheet entry is priced once and in full, at the best rate earned by its day. That rate is
+  never below the starting wage, and never falls.
+- Each paycheck is set against the work of its own dates. Periods never overlap, and every day from the
+  start through today is in one period or awaits payroll. Each period's earnings are right to the
+  nearest cent.
+- What's owed or overpaid is those earnings, less the paychecks and the back pay issued. Issuing back
+  pay lowers what's owed by just that amount, down to 0, and issuing all of it overpays nobody.
+- A folder with a faulty timesheet and its corrections gives everyone the same dates and amounts as one
+  with the true timesheet, in any order, and no corrections, provided that both are accepted.
 
-Checked on every run: that no sum overflows, and that the records handed to the calculation are in
+**Only tested:**
+- Reading CSV text into rows and cells, reading each kind of record from its own file, and which
+  spellings count as the same name. One test puts unreadable cells in every column of every file.
+- The refusals that aren't listed above, such as of a wage table out of order, and that valid records
+  are accepted, apart from the timesheet.
+- The command's options and exit codes, and printing the reports. That includes the totals, what's "to
+  go", the table of categories and the lines under "To check".
+
+Two tests give the program faulty, shuffled timesheets with their corrections, and compare the report
+on everyone, and each apprentice's own, with a day-by-day model of the true ones. Another draws
+corrections with wrong names and dates, and checks the whole report or refusal. A script runs four
+years of full-time records for 200 apprentices, which takes about a second.
+
+**Checked on every run:** that no sum overflows, and that the records handed to the calculation are in
 the range and order that it needs.
