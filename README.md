@@ -113,8 +113,9 @@ and speak of the runs that reach an answer.
   spellings count as the same name. One test puts unreadable cells in every column of every file.
 - The refusals that aren't listed above, such as of a wage table out of order, and that valid records
   are accepted, apart from the timesheet.
-- The command's options and exit codes, and printing the reports. That includes the totals, what's "to
-  go", the table of categories and the lines under "To check".
+- The command's options and exit codes, and handing the records that were read to the calculation.
+- Printing the reports. That includes the totals, what's "to go", the table of categories and the lines
+  under "To check".
 
 Two tests give the program faulty, shuffled timesheets with their corrections, and compare the report
 on everyone, and each apprentice's own, with a day-by-day model of the true ones. Another draws

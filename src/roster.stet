@@ -31,6 +31,10 @@ fn pay_rows(files: Sheets) -> List<Row<PayRow>> {
 }
 
 fn keys_of(categories: [Category]) -> List<Text> {
+  // Work names its category by position, so a key that moved would give it another's cap.
+  claim result.size == categories.size
+  claim every at, category in categories { result[at] == unicode.name_key(category.name) }
+
   categories.map(category => unicode.name_key(category.name))
 }
 
