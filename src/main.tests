@@ -491,6 +491,25 @@ test "a heading that's missing or repeated stops the report, even in a file with
   }
 }
 
+test "ditto marks in a column of notes stop the report, so no back pay is owed again"
+    with scenarios {
+  back_pay = """
+    apprentice,date,amount,note
+    Ben,2026-03-13,16.00,by check
+    Ben,2026-03-13,16.00,"
+    Ana,2026-03-13,48.00,"
+
+    """
+
+  with_example(() => {
+    write_file("example/back_pay.csv", back_pay)
+    expect run_command(command) == CommandResult {
+      exit_code: 1,
+      stderr: "wagestep: back_pay.csv, line 3: a quote joins this row to a later one\n",
+    }
+  })
+}
+
 test "no file is optional, and one that isn't UTF-8 isn't guessed at" with scenarios {
   file = each(Sheet.all).file_name()
   scenarios.run(main, autostart: false, () => {
