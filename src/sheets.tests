@@ -1,0 +1,73 @@
+import random { Rng }
+import time { Date }
+
+data Visit is csv.Csv { name: Text, date: Date }
+
+// Returns the records of a file, or none if it's refused.
+fn read(text: Str) -> List<Visit>? {
+  found = rows<Visit>(Map.of_pairs([(Sheet.classes, Text(text))]), :classes) catch _ { return none }
+  found.map(row => row.value)
+}
+
+// The records, and their file's cells as they're written, beginning with the headings.
+data Drawn { visits: List<Visit>, lines: List<List<Text>> }
+
+// Draws a file with up to three extra columns in any order, and fills those from `notes`.
+fn draw(edit rng: Rng, notes: [Str]) -> Drawn {
+  var headings: List<Text> = ["name", "date"]
+  for extra in 0..rng.below(4) { headings.push("note {extra}") }
+  rng.shuffle(edit headings)
+
+  visits = List.filled_by(rng.below(5), at => Visit {
+    name: ["Ana", "Ben"][rng.below(2)],
+    date: Date.of(2026, 1, at + 1) else panic("that's a date"),
+  })
+
+  lines = visits.map(visit => headings.map(heading => match heading {
+    "name" => visit.name
+    "date" => "{visit.date}"
+    else => Text(notes[rng.below(notes.size)])
+  }))
+
+  Drawn { visits, lines: [headings] + lines }
+}
+
+fn Drawn.text(self, line_end: Str) -> Text {
+  @lines.map(cells => cells.join(",") + line_end).join("")
+}
+
+// Quotes are likeliest to pair up within one column, as ditto marks do.
+fn type_quotes(edit rng: Rng, edit lines: [List<Text>]) {
+  column = rng.below(5)
+  for edit cells in lines {
+    for at in 0..cells.size {
+      if rng.below(if at == column { 2 } else { 40 }) > 0 { continue }
+      cells[at] = if rng.below(2) == 0 { "\"{cells[at]}" } else { "{cells[at]}\"" }
+    }
+  }
+}
+
+test "whatever quotes are typed in its rows, a file is read in full or refused" (seed: u64) {
+  var rng = random.new(seed)
+  for _ in 0..50 {
+    var file = draw(edit rng, ["", "by check"])
+    type_quotes(edit rng, edit file.lines[1..])
+    if read(file.text(["\n", "\r\n"][rng.below(2)])) is some(found) { expect found == file.visits }
+  }
+}
+
+test "a note as a spreadsheet saves it is ignored, even one of several lines" (seed: u64) {
+  notes: [Str] = [
+    "",
+    "2026-03-13",
+    `""""`,
+    `"2"" pipe"`,
+    `"a, b, c, d, e, f"`,
+    "\"by check\nnumber 1041\"",
+    "\"late\r\n\r\nsee 2026-03-13\n\"",
+  ]
+
+  var rng = random.new(seed)
+  file = draw(edit rng, notes)
+  expect read(file.text(each("\n", "\r\n"))) == file.visits
+}
