@@ -23,6 +23,8 @@ None.
 - One wage table covers all dates, so editing a rate changes what was earned in the past too.
 - Headings may be in any order or case, and extra columns are ignored, but two columns with the same
   heading are refused. Files are UTF-8.
+- A quoted cell may have several lines, but its row is refused if two of the row's lines each have
+  enough commas to be a whole row. That's how stray quotes, such as ditto marks, would hide records.
 - Names of apprentices, categories and steps match whatever their case.
 - Only the wage table's rows have to be in order. No step may pay or require less than the one before,
   or require more work hours than the caps add up to.

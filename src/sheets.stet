@@ -55,9 +55,18 @@ fn parse<T: csv.Csv + Owned>(text: Str, sheet: Sheet) -> List<Row<T>> {
   var parsed = List<Row<T>>()
   while reader.next() {
     if reader.row.all(cell => cell.is_blank()) { continue }
+    place = Place { sheet, line: reader.line }
+    if is_several_rows(reader.row) { fail place.problem("a quote joins this row to a later one") }
     value = reader.decode<T>(csv.RecordOptions { trim_cells: true })
-    parsed.push(Row { value, place: Place { sheet, line: reader.line } })
+    parsed.push(Row { value, place })
   }
 
   parsed
+}
+
+// Two stray quotes, such as ditto marks, make one cell of all that's between them. Unlike a note of
+// several lines, that leaves more than one line with enough commas to be a row by itself.
+fn is_several_rows(cells: [Text]) -> Bool {
+  cells.any(cell => cell.has('\n'))
+    and cells.join(",").lines().count(line => line.count(",") >= cells.size - 1) > 1
 }
