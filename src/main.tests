@@ -510,6 +510,20 @@ test "ditto marks in a column of notes stop the report, so no back pay is owed a
   })
 }
 
+test "back pay that's added to the line of headings stops the report" with scenarios {
+  with_example(() => {
+    // Some spreadsheets save a file with no line break at its end.
+    write_file("example/back_pay.csv", "apprentice,date,amount,note")
+    expect run_command(command).exit_code == 0
+
+    add_row("back_pay.csv", "Ana,2026-04-01,48.00,by check")
+    expect run_command(command) == CommandResult {
+      exit_code: 1,
+      stderr: "wagestep: back_pay.csv, line 1: a row has run into the headings\n",
+    }
+  })
+}
+
 test "no file is optional, and one that isn't UTF-8 isn't guessed at" with scenarios {
   file = each(Sheet.all).file_name()
   scenarios.run(main, autostart: false, () => {
