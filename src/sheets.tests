@@ -47,13 +47,33 @@ fn type_quotes(edit rng: Rng, edit lines: [List<Text>]) {
   }
 }
 
-test "whatever quotes are typed in its rows, a file is read in full or refused" (seed: u64) {
+test "whatever quotes are typed in it, a file is read in full or refused" (seed: u64) {
   var rng = random.new(seed)
   for _ in 0..50 {
     var file = draw(edit rng, ["", "by check"])
     type_quotes(edit rng, edit file.lines[1..])
+    if edit file.lines[0].get(rng.below(12)) is some(heading) { heading.insert(0, "\"") }
     if read(file.text(["\n", "\r\n"][rng.below(2)])) is some(found) { expect found == file.visits }
   }
+}
+
+test "whichever line break is missing, a file is read in full or refused" (seed: u64) {
+  var rng = random.new(seed)
+  file = draw(edit rng, ["", "by check"])
+  text = file.text("\n")
+  for at, byte in text.bytes {
+    if byte != '\n' { continue }
+    if read(text[..at] + text[at + 1..]) is some(found) { expect found == file.visits }
+  }
+}
+
+test "an extra heading may say anything, unless a file's only record seems to be among them" {
+  heading = each("note", "", "-", "W2", "Form 1099", "\"check\nnumber\"", "\"who, when, why\"")
+  expect read("name,date,{heading}") == []
+  expect read("name,date,{heading},2026,as of 2026-03-01\nAna,2026-01-05,,,")?.size == 1
+
+  // The row that was added is refused even if its date is in the wrong form.
+  expect read("name,date,{heading}Ana,{each("2026-01-05", "1/5/26", "5.1.2026", "46027")},") is none
 }
 
 test "a note as a spreadsheet saves it is ignored, even one of several lines" (seed: u64) {
