@@ -25,6 +25,8 @@ None.
   heading are refused. Files are UTF-8.
 - A quoted cell may have several lines, but its row is refused if two of the row's lines each have
   enough commas to be a whole row. That's how stray quotes, such as ditto marks, would hide records.
+- The same goes for the headings. They're also refused if one is a number or has a date in it, and no
+  row of one line follows them, since a row has probably been added to the end of their line.
 - Names of apprentices, categories and steps match whatever their case.
 - Only the wage table's rows have to be in order. No step may pay or require less than the one before,
   or require more work hours than the caps add up to.

@@ -1,5 +1,6 @@
 // Reads the CSV files in a program's folder, and says where any mistake in them is.
 import csv
+import time { Date }
 
 // Each of these is a file, whose name ends in .csv.
 pub type Sheet =
@@ -52,13 +53,25 @@ fn parse<T: csv.Csv + Owned>(text: Str, sheet: Sheet) -> List<Row<T>> {
     }
   }
 
-  var parsed = List<Row<T>>()
+  var parsed = List<Row<T>>(), has_plain_row = false
   while reader.next() {
     if reader.row.all(cell => cell.is_blank()) { continue }
     place = Place { sheet, line: reader.line }
-    if is_several_rows(reader.row) { fail place.problem("a quote joins this row to a later one") }
+    if reader.row.all(cell => not cell.has('\n')) {
+      has_plain_row = true
+    } else if is_several_rows(reader.row) {
+      fail place.problem("a quote joins this row to a later one")
+    }
+
     value = reader.decode<T>(csv.RecordOptions { trim_cells: true })
     parsed.push(Row { value, place })
+  }
+
+  // A row that's added after headings with no line break becomes more headings. No plain row would
+  // have that many cells, so a file that has one may put a date or a number in a heading.
+  if is_several_rows(reader.names)
+      or (not has_plain_row and reader.names.any(name => looks_like_a_value(name))) {
+    fail Place { sheet, line: 1 }.problem("a row has run into the headings")
   }
 
   parsed
@@ -67,6 +80,14 @@ fn parse<T: csv.Csv + Owned>(text: Str, sheet: Sheet) -> List<Row<T>> {
 // Two stray quotes, such as ditto marks, make one cell of all that's between them. Unlike a note of
 // several lines, that leaves more than one line with enough commas to be a row by itself.
 fn is_several_rows(cells: [Text]) -> Bool {
-  cells.any(cell => cell.has('\n'))
-    and cells.join(",").lines().count(line => line.count(",") >= cells.size - 1) > 1
+  cells.join(",").lines().count(line => line.count(",") >= cells.size - 1) > 1
+}
+
+// Every kind of record has a date or a number. A date may have been joined to other text.
+fn looks_like_a_value(heading: [u8]) -> Bool {
+  for at in 0..heading.size {
+    if Date.parse(heading[at..].first_items("YYYY-MM-DD".size)) is not none { return true }
+  }
+
+  heading.any(byte => byte.is_digit()) and heading.all(byte => byte is '0'..='9' | '.' | '/' | '-')
 }
