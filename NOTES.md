@@ -23,8 +23,8 @@ None.
 - One wage table covers all dates, so editing a rate changes what was earned in the past too.
 - Headings may be in any order or case, and extra columns are ignored, but two columns with the same
   heading are refused. Files are UTF-8.
-- A quoted cell may have several lines, but its row is refused if two of the row's lines each have
-  enough commas to be a whole row. That's how stray quotes, such as ditto marks, would hide records.
+- A quoted cell may have several lines. But if it has a comma too, and two of its row's lines each have
+  enough commas to be a whole row, it's refused. That's how stray quotes would hide records.
 - The same goes for the headings. They're also refused if one is a number or has a date in it, and no
   row of one line follows them, since a row has probably been added to the end of their line.
 - Names of apprentices, categories and steps match whatever their case.

@@ -77,10 +77,11 @@ fn parse<T: csv.Csv + Owned>(text: Str, sheet: Sheet) -> List<Row<T>> {
   parsed
 }
 
-// Two stray quotes, such as ditto marks, make one cell of all that's between them. Unlike a note of
-// several lines, that leaves more than one line with enough commas to be a row by itself.
+// Two stray quotes, such as ditto marks, make one cell of the commas and line breaks between them.
+// Unlike a note, that leaves more than one line with enough commas to be a row by itself.
 fn is_several_rows(cells: [Text]) -> Bool {
-  cells.join(",").lines().count(line => line.count(",") >= cells.size - 1) > 1
+  cells.any(cell => cell.has('\n') and cell.has(','))
+    and cells.join(",").lines().count(line => line.count(",") >= cells.size - 1) > 1
 }
 
 // Every kind of record has a date or a number. A date may have been joined to other text.

@@ -91,3 +91,8 @@ test "a note as a spreadsheet saves it is ignored, even one of several lines" (s
   file = draw(edit rng, notes)
   expect read(file.text(each("\n", "\r\n"))) == file.visits
 }
+
+test "commas in or beside a note of several lines don't make it a row" {
+  notes = each("\"by check\nlate\",\"a, b, c, d\"", "\"paid, at last\nby check, number 1041\",")
+  expect read("name,date,note,more\nAna,2026-01-05,{notes}")?.size == 1
+}
