@@ -1,7 +1,21 @@
 # Notes
 
 ## Open questions about the spec
-None.
+Each of these is accepted without a word today, and can give a wrong amount. Each can also be right.
+1. Should a repeated row of back_pay.csv be refused or pointed out? Both count, so a row that's pasted
+   twice hides pay that's owed.
+2. Should a correction that adds an entry be pointed out? If it was meant to replace one, and has the
+   wrong date or category, both are paid.
+3. Should a `corrected_on` after today be refused? One typed as 2062 overrides every later correction.
+4. Should editing a timesheet entry that has a correction be noticed? The correction still stands, and
+   the program can't tell which is newer.
+5. Should leave that ends before the apprentice's start be refused? It changes nothing, so a wrong year
+   lets the real leave count as served.
+6. Should a pay period that begins before the start be pointed out? All of its wages count, so pay from
+   an earlier job with the same employer hides back pay.
+7. Should extra columns be refused unless they're named in advance? With a column of notes, a row that
+   leaves out its note and has the amount 1,032.00 is read as 1, with the note 032.00. Stray quotes
+   can also still hide a row, if one of the two rows that have them is short of a cell.
 
 ## Rules that must always hold
 1. I get each raise on the first day that I have its work hours, its classroom hours and its months,
