@@ -44,13 +44,14 @@ are written as 2026-01-05, and hours and money as plain numbers with up to two d
 | corrections.csv | apprentice, date, category, hours, corrected_on | what those hours should have been |
 | classes.csv | apprentice, date, hours | a day's classroom hours |
 | leave.csv | apprentice, from, to | the first and last days of leave. `to` is blank until it's known |
-| pay.csv | apprentice, from, to, amount | a pay period's first and last days, and its gross wages, less any overtime premium |
+| pay.csv | apprentice, from, to, amount | a pay period's first and last days, and its gross wages, less any overtime premium or back pay |
 | back_pay.csv | apprentice, date, amount | back pay that was issued or, if negative, an overpayment that was recovered |
 
 **To correct a timesheet,** edit it, or keep the original and add a row to corrections.csv. That row
 replaces the hours for its apprentice, date and category, or adds them if there were none, and 0
 removes them. To move hours, set the old entry to 0 and add the new one. If an entry is corrected
-more than once, the latest `corrected_on` stands. **Once you issue back pay,** add it to back_pay.csv.
+more than once, the latest `corrected_on` stands, and editing the timesheet doesn't override it.
+**Once you issue back pay,** add it to back_pay.csv alone, even if it went out with a paycheck.
 
 A correction of 0 hours has nothing to remove if no timesheet row, and no correction with an earlier
 `corrected_on`, has its apprentice, date and category. If its apprentice or category isn't listed, it
@@ -89,8 +90,9 @@ and speak of the runs that reach an answer.
   No other entry with hours is lost or doubled, and each goes once to its own apprentice.
 - The corrected timesheet is refused exactly when it has an unlisted name, a date before the start or
   after today, hours outside 0 to 24, a repeated entry or more than 24 hours in a day.
-- Every correction of 0 hours that has nothing to remove is found, and no other is taken for one. It's
-  refused if its apprentice or category isn't listed, and is otherwise noted for its apprentice.
+- Every correction of 0 hours that has nothing to remove is found. It's refused if its apprentice or
+  category isn't listed, and is otherwise noted for its apprentice. That nothing else is noted is only
+  tested.
 
 **Proved, about the dates and amounts:**
 - A step is reached on the first day that its capped work hours, classroom hours and months are all
@@ -111,6 +113,7 @@ and speak of the runs that reach an answer.
 **Only tested:**
 - Reading CSV text into rows and cells, reading each kind of record from its own file, and which
   spellings count as the same name. One test puts unreadable cells in every column of every file.
+  Others draw files with stray quotes or a missing line break, and check that no record is lost.
 - The refusals that aren't listed above, such as of a wage table out of order, and that valid records
   are accepted, apart from the timesheet.
 - The command's options and exit codes, and handing the records that were read to the calculation.
