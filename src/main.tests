@@ -491,6 +491,12 @@ test "a heading that's missing or repeated stops the report, even in a file with
   }
 }
 
+fn refused(complaint: Str) -> CommandResult {
+  CommandResult { exit_code: 1, stderr: "wagestep: {complaint}\n" }
+}
+
+const open_quote = "a quote isn't closed on this line, and a cell can't have a line break in it"
+
 test "ditto marks in a column of notes stop the report, so no back pay is owed again"
     with scenarios {
   back_pay = """
@@ -507,6 +513,20 @@ test "ditto marks in a column of notes stop the report, so no back pay is owed a
       exit_code: 1,
       stderr: "wagestep: back_pay.csv, line 3: a quote joins this row to a later one\n",
     }
+  })
+}
+
+test "ditto marks stop the report even if one of their rows is short of a cell" with scenarios {
+  back_pay = """
+    apprentice,date,amount,note,by
+    Ben,2026-03-13,32.00,"
+    Ana,2026-03-20,48.00,",JS
+
+    """
+
+  with_example(() => {
+    write_file("example/back_pay.csv", back_pay)
+    expect run_command(command) == refused("back_pay.csv, line 2: {open_quote}")
   })
 }
 
