@@ -57,6 +57,26 @@ test "whatever quotes are typed in it, a file is read in full or refused" (seed:
   }
 }
 
+test "quotes hide no row, whatever cells the rows lack and however the lines end" (seed: u64) {
+  var rng = random.new(seed)
+  for _ in 0..50 {
+    var file = draw(edit rng, ["", "by check", "late, by check"])
+    for edit cells in file.lines[1..] {
+      if rng.below(2) == 0 { cells.truncate(2 + rng.below(3)) }
+    }
+
+    // A row of empty cells is no longer a record.
+    if file.lines[1..].any(cells => cells.all(cell => cell.is_empty())) { continue }
+
+    type_quotes(edit rng, edit file.lines[rng.below(2)..])
+    var text = file.text(["\n", "\r\n", "\r"][rng.below(3)])
+    for _ in 0..rng.below(3) { text.insert(rng.below(text.size), "\"") }
+    if read(text) is some(found) {
+      expect found.map(visit => visit.date) == file.visits.map(visit => visit.date)
+    }
+  }
+}
+
 test "whichever line break is missing, a file is read in full or refused" (seed: u64) {
   var rng = random.new(seed)
   file = draw(edit rng, ["", "by check"])
