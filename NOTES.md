@@ -14,8 +14,7 @@ Each of these is accepted without a word today, and can give a wrong amount. Eac
 6. Should a pay period that begins before the start be pointed out? All of its wages count, so pay from
    an earlier job with the same employer hides back pay.
 7. Should extra columns be refused unless they're named in advance? With a column of notes, a row that
-   leaves out its note and has the amount 1,032.00 is read as 1, with the note 032.00. Stray quotes
-   can also still hide a row, if one of the two rows that have them is short of a cell.
+   leaves out its note and has the amount 1,032.00 is read as 1, with the note 032.00.
 
 ## Rules that must always hold
 1. I get each raise on the first day that I have its work hours, its classroom hours and its months,
@@ -27,6 +26,7 @@ Each of these is accepted without a word today, and can give a wrong amount. Eac
 6. My back pay is what I earned less what I was paid, and back pay that was issued is never owed again.
 7. A record that can't be understood stops the report. It's never skipped or guessed at.
 8. A correction of 0 hours that has nothing to remove always stops the report or is pointed out.
+9. No quote, wherever it's typed, makes a row vanish without a word.
 
 ## Other rules
 - There's no overtime, so every hour earns its step's rate. An overtime premium that's left in the pay
@@ -37,10 +37,9 @@ Each of these is accepted without a word today, and can give a wrong amount. Eac
 - One wage table covers all dates, so editing a rate changes what was earned in the past too.
 - Headings may be in any order or case, and extra columns are ignored, but two columns with the same
   heading are refused. Files are UTF-8.
-- A quoted cell may have several lines. But if it has a comma too, and two of its row's lines each have
-  enough commas to be a whole row, it's refused. That's how stray quotes would hide records.
-- The same goes for the headings. They're also refused if one is a number or has a date in it, and no
-  row of one line follows them, since a row has probably been added to the end of their line.
+- A CR by itself counts as a line break, so a cell can't have one.
+- The headings are refused if one is a number or has a date in it, and no row follows them, since a row
+  has probably been added to the end of their line.
 - Names of apprentices, categories and steps match whatever their case.
 - Only the wage table's rows have to be in order. No step may pay or require less than the one before,
   or require more work hours than the caps add up to.

@@ -47,6 +47,9 @@ are written as 2026-01-05, and hours and money as plain numbers with up to two d
 | pay.csv | apprentice, from, to, amount | a pay period's first and last days, and its gross wages, less any overtime premium or back pay |
 | back_pay.csv | apprentice, date, amount | back pay that was issued or, if negative, an overpayment that was recovered |
 
+**A row is one line.** In every file, a cell or heading with a line break in it is refused, at the line
+where its row begins. Quoted commas and quotes within a line work, as in `"Elm St, 2"" pipe"`.
+
 **To correct a timesheet,** edit it, or keep the original and add a row to corrections.csv. That row
 replaces the hours for its apprentice, date and category, or adds them if there were none, and 0
 removes them. To move hours, set the old entry to 0 and add the new one. If an entry is corrected

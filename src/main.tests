@@ -509,10 +509,7 @@ test "ditto marks in a column of notes stop the report, so no back pay is owed a
 
   with_example(() => {
     write_file("example/back_pay.csv", back_pay)
-    expect run_command(command) == CommandResult {
-      exit_code: 1,
-      stderr: "wagestep: back_pay.csv, line 3: a quote joins this row to a later one\n",
-    }
+    expect run_command(command) == refused("back_pay.csv, line 3: {open_quote}")
   })
 }
 
@@ -528,6 +525,27 @@ test "ditto marks stop the report even if one of their rows is short of a cell" 
     write_file("example/back_pay.csv", back_pay)
     expect run_command(command) == refused("back_pay.csv, line 2: {open_quote}")
   })
+}
+
+test "a line break in any cell or heading is refused at the line where its row begins" {
+  (sheet, row) = good_rows[each(0..good_rows.size)]
+  line_break = each("\n", "\r\n", "\r")
+  headings = Text(sheets_with([])[sheet].trim())
+  blank_row = ",".repeat(row.count(","))
+  lines: List<Text> = ["{headings},note", "{row},", "{blank_row},"]
+
+  var files = sheets_with(small_program)
+  for at, line in lines {
+    for column, cell in line.split(',').list() {
+      // What follows the closing quote may be a second fault, on a later line.
+      for after in ["", "x", ",x"] {
+        var cells = lines.map(each_line => each_line.split(',').map(good => Text(good)))
+        cells[at][column] = "\"{cell}{line_break}\"{after}"
+        files[sheet] = "\n" + cells.map(of_line => of_line.join(",")).join("\n")
+        expect complaint_about(files) == "{sheet.file_name()}, line {at + 2}: {open_quote}"
+      }
+    }
+  }
 }
 
 test "back pay that's added to the line of headings stops the report" with scenarios {

@@ -43,6 +43,14 @@ pub fn rows<T: csv.Csv + Owned>(sheets: Sheets, sheet: Sheet) -> List<Row<T>> {
 }
 
 fn parse<T: csv.Csv + Owned>(text: Str, sheet: Sheet) -> List<Row<T>> {
+  // A row is one line. Otherwise two stray quotes, such as ditto marks, would make one cell of the
+  // rows between them.
+  if text.lines().find_where(line => breaks_inside_a_cell(line)) is some(at) {
+    fail Place { sheet, line: at + 1 }.problem(
+      "a quote isn't closed on this line, and a cell can't have a line break in it"
+    )
+  }
+
   var reader = csv.named_reader(text, ',')
   reader.rename_columns(name => name.trim().lower_ascii())
 
@@ -53,35 +61,28 @@ fn parse<T: csv.Csv + Owned>(text: Str, sheet: Sheet) -> List<Row<T>> {
     }
   }
 
-  var parsed = List<Row<T>>(), has_plain_row = false
+  var parsed = List<Row<T>>()
   while reader.next() {
     if reader.row.all(cell => cell.is_blank()) { continue }
     place = Place { sheet, line: reader.line }
-    if reader.row.all(cell => not cell.has('\n')) {
-      has_plain_row = true
-    } else if is_several_rows(reader.row) {
-      fail place.problem("a quote joins this row to a later one")
-    }
-
     value = reader.decode<T>(csv.RecordOptions { trim_cells: true })
     parsed.push(Row { value, place })
   }
 
-  // A row that's added after headings with no line break becomes more headings. No plain row would
+  // A row that's added after headings with no line break becomes more headings. No later row would
   // have that many cells, so a file that has one may put a date or a number in a heading.
-  if is_several_rows(reader.names)
-      or (not has_plain_row and reader.names.any(name => looks_like_a_value(name))) {
+  if parsed.is_empty() and reader.names.any(name => looks_like_a_value(name)) {
     fail Place { sheet, line: 1 }.problem("a row has run into the headings")
   }
 
   parsed
 }
 
-// Two stray quotes, such as ditto marks, make one cell of the commas and line breaks between them.
-// Unlike a note, that leaves more than one line with enough commas to be a row by itself.
-fn is_several_rows(cells: [Text]) -> Bool {
-  cells.any(cell => cell.has('\n') and cell.has(','))
-    and cells.join(",").lines().count(line => line.count(",") >= cells.size - 1) > 1
+// A CR by itself is a line break too. Any other fault is left for the file's reader to report.
+fn breaks_inside_a_cell(line: Str) -> Bool {
+  if not line.has('"') { return false }
+  _ = csv.rows(line.cut('\r').0, ',') catch e { return e.kind is :unclosed_quote }
+  false
 }
 
 // Every kind of record has a date or a number. A date may have been joined to other text.

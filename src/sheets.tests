@@ -88,7 +88,7 @@ test "whichever line break is missing, a file is read in full or refused" (seed:
 }
 
 test "an extra heading may say anything, unless a file's only record seems to be among them" {
-  heading = each("note", "", "-", "W2", "Form 1099", "\"check\nnumber\"", "\"who, when, why\"")
+  heading = each("note", "", "-", "W2", "Form 1099", "\"who, when, why\"")
   expect read("name,date,{heading}") == []
   expect read("name,date,{heading},2026,as of 2026-03-01\nAna,2026-01-05,,,")?.size == 1
 
@@ -96,23 +96,15 @@ test "an extra heading may say anything, unless a file's only record seems to be
   expect read("name,date,{heading}Ana,{each("2026-01-05", "1/5/26", "5.1.2026", "46027")},") is none
 }
 
-test "a note as a spreadsheet saves it is ignored, even one of several lines" (seed: u64) {
-  notes: [Str] = [
-    "",
-    "2026-03-13",
-    `""""`,
-    `"2"" pipe"`,
-    `"a, b, c, d, e, f"`,
-    "\"by check\nnumber 1041\"",
-    "\"late\r\n\r\nsee 2026-03-13\n\"",
-  ]
+test "a note as a spreadsheet saves it is ignored, with its commas and quotes" (seed: u64) {
+  notes: [Str] = ["", "2026-03-13", `""""`, `"2"" pipe"`, `"a, b, c, d, e, f"`]
 
   var rng = random.new(seed)
   file = draw(edit rng, notes)
   expect read(file.text(each("\n", "\r\n"))) == file.visits
 }
 
-test "commas in or beside a note of several lines don't make it a row" {
+test "a note of several lines is refused, whatever commas are in or beside it" {
   notes = each("\"by check\nlate\",\"a, b, c, d\"", "\"paid, at last\nby check, number 1041\",")
-  expect read("name,date,note,more\nAna,2026-01-05,{notes}")?.size == 1
+  expect read("name,date,note,more\nAna,2026-01-05,{notes}") is none
 }
