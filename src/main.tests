@@ -548,6 +548,18 @@ test "a line break in any cell or heading is refused at the line where its row b
   }
 }
 
+fn split_number(column: Str, first: Str, next: Str) -> Text {
+  "{column}: if {first},{next} is one number, drop the comma, or else write {first} with decimals, as {first}.00"
+}
+
+test "a thousands comma in back pay stops the report, though the row has no note" with scenarios {
+  with_example(() => {
+    write_file("example/back_pay.csv", "apprentice,date,amount,note\nAna,2026-03-20,1,032.00\n")
+    expect run_command(command)
+      == refused("back_pay.csv, line 2: {split_number("amount", "1", "032.00")}")
+  })
+}
+
 test "back pay that's added to the line of headings stops the report" with scenarios {
   with_example(() => {
     // Some spreadsheets save a file with no line break at its end.
