@@ -560,6 +560,32 @@ test "a thousands comma in back pay stops the report, though the row has no note
   })
 }
 
+// For each file whose last column is an amount or a cap, the other cells of a row.
+const rows_up_to_a_number: List<(Sheet, Text)> = [
+  (:categories, "wiring"),
+  (:pay, "Ana,2026-02-01,2026-02-28"),
+  (:back_pay, "Ana,2026-03-01"),
+]
+
+test "an amount or a cap with thousands commas counts in full or stops the report" (seed: u64) {
+  var rng = random.new(seed)
+  (sheet, cells) = rows_up_to_a_number[each(0..rows_up_to_a_number.size)]
+  sign = ["", " ", "+", "-"][rng.below(4)]
+  decimals = ["", ".", ".5", ".00"][rng.below(4)]
+  number = "{sign}{rng.below(10.pow(3 + rng.below(5))).with_commas()}{decimals}"
+
+  // The row stops short by just as many notes as its number has commas.
+  notes = List.filled_by(number.count(","), at => ",note {at}").join("")
+  var files = sheets_with([(:wage_table, "1,20,0,0,0"), (:apprentices, "Ana,2026-01-05")])
+  files[sheet] = "{files[sheet].trim()}{notes}\n{cells},{number}\n"
+  shown = report(files, "Ana", day("2026-04-03")) catch sheets.Problem(problem) {
+    expect problem.place == sheets.Place { sheet, line: 2 }
+    return
+  }
+
+  expect shown.contains(" {number.trim().trim_prefix("+")}")
+}
+
 test "back pay that's added to the line of headings stops the report" with scenarios {
   with_example(() => {
     // Some spreadsheets save a file with no line break at its end.
