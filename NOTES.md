@@ -13,8 +13,6 @@ Each of these is accepted without a word today, and can give a wrong amount. Eac
    lets the real leave count as served.
 6. Should a pay period that begins before the start be pointed out? All of its wages count, so pay from
    an earlier job with the same employer hides back pay.
-7. Should extra columns be refused unless they're named in advance? With a column of notes, a row that
-   leaves out its note and has the amount 1,032.00 is read as 1, with the note 032.00.
 
 ## Rules that must always hold
 1. I get each raise on the first day that I have its work hours, its classroom hours and its months,
@@ -40,6 +38,8 @@ Each of these is accepted without a word today, and can give a wrong amount. Eac
 - A CR by itself counts as a line break, so a cell can't have one.
 - The headings are refused if one is a number or has a date in it, and no row follows them, since a row
   has probably been added to the end of their line.
+- The rule on thousands commas also takes in a number with a plus sign, or with spaces around its
+  comma. It leaves out an extra column that happens to be headed `amount` or `cap`.
 - Names of apprentices, categories and steps match whatever their case.
 - Only the wage table's rows have to be in order. No step may pay or require less than the one before,
   or require more work hours than the caps add up to.

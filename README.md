@@ -50,6 +50,14 @@ are written as 2026-01-05, and hours and money as plain numbers with up to two d
 **A row is one line.** In every file, a cell or heading with a line break in it is refused, at the line
 where its row begins. Quoted commas and quotes within a line work, as in `"Elm St, 2"" pipe"`.
 
+**Write numbers without thousands commas.** Extra columns, such as notes, are allowed and ignored, so
+one could swallow the end of `1,032.00`. An `amount` or a `cap` of one to three digits with no decimal
+point, negative or not, is therefore refused when the next cell is in an extra column and is three
+digits, with or without decimals. Drop the comma, or else write the number with decimals: `48.00,101`
+is accepted. The rule goes no further. `8,101` is still 8 hours on job 101, and in a file with extra
+columns these can go unnoticed: a thousands comma in any other column, such as the wage table's hours,
+one whose next column isn't an extra one, and a decimal comma, as in `48,50`.
+
 **To correct a timesheet,** edit it, or keep the original and add a row to corrections.csv. That row
 replaces the hours for its apprentice, date and category, or adds them if there were none, and 0
 removes them. To move hours, set the old entry to 0 and add the new one. If an entry is corrected

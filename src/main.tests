@@ -586,6 +586,39 @@ test "an amount or a cap with thousands commas counts in full or stops the repor
   expect shown.contains(" {number.trim().trim_prefix("+")}")
 }
 
+// Returns the complaint about `small_program` with `text` as one of its files, or "accepted".
+fn complaint_about_file(sheet: Sheet, text: Str) -> Text {
+  var files = sheets_with(small_program)
+  files[sheet] = text
+  complaint_about(files)
+}
+
+test "an amount or a cap is refused only if the extra cell after it could be the rest of it" {
+  (sheet, cells) = rows_up_to_a_number[each(0..rows_up_to_a_number.size)]
+  column = if sheet == :categories { "cap" } else { "amount" }
+  start = "{sheets_with([])[sheet].trim().upper_ascii()},{each("note", "")}\n{cells}"
+  for (first, next) in [("1", "000"), ("48", "101"), ("999", "999.999"), (" -1 ", " 032.5 ")] {
+    expect complaint_about_file(sheet, "{start},{first},{next}")
+      == "{sheet.file_name()}, line 2: {split_number(column, first.trim(), next.trim())}"
+  }
+
+  for rest in [
+    "48.00,101", "1000,101", "48,", "48,10", "48,1041", "48,-101", "48,10.5", "48,10a", "48,101.a",
+  ] {
+    expect complaint_about_file(sheet, "{start},{rest}") == "accepted"
+  }
+}
+
+test "three digits may follow any other column, or be in one that isn't extra" {
+  (sheet, text) = each(
+    (Sheet.timesheets, "apprentice,date,category,hours,job\nAna,2026-01-05,wiring,8,101"),
+    (Sheet.classes, "apprentice,date,hours,amount,room\nAna,2026-01-05,3,25,101"),
+    (Sheet.categories, "cap,category,note\n60,101,"),
+  )
+
+  expect complaint_about_file(sheet, text) == "accepted"
+}
+
 test "back pay that's added to the line of headings stops the report" with scenarios {
   with_example(() => {
     // Some spreadsheets save a file with no line break at its end.

@@ -55,16 +55,27 @@ fn parse<T: csv.Csv + Owned>(text: Str, sheet: Sheet) -> List<Row<T>> {
   reader.rename_columns(name => name.trim().lower_ascii())
 
   // This can't wait for the first row. A file with one record and no headings would look empty.
-  for column in csv.column_names<T>() {
+  columns = csv.column_names<T>()
+  for column in columns {
     if not reader.names.has(column) {
       fail Place { sheet, line: 1 }.problem("there's no column named {column}")
     }
   }
 
+  splittable = splittable_columns(reader.names, columns)
   var parsed = List<Row<T>>()
   while reader.next() {
     if reader.row.all(cell => cell.is_blank()) { continue }
     place = Place { sheet, line: reader.line }
+    for at in splittable {
+      (number, next) = (reader.row[at].trim(), reader.row[at + 1].trim())
+      if looks_like_one_number(number, next) {
+        fail place.problem(
+          "{reader.names[at]}: if {number},{next} is one number, drop the comma, or else write {number} with decimals, as {number}.00"
+        )
+      }
+    }
+
     value = reader.decode<T>(csv.RecordOptions { trim_cells: true })
     parsed.push(Row { value, place })
   }
@@ -83,6 +94,24 @@ fn breaks_inside_a_cell(line: Str) -> Bool {
   if not line.has('"') { return false }
   _ = csv.rows(line.cut('\r').0, ',') catch e { return e.kind is :unclosed_quote }
   false
+}
+
+// Returns the positions of the amounts and caps that an extra column follows. A thousands comma
+// there would push the rest of the number into a cell that's ignored.
+fn splittable_columns(headings: [Text], needed: [Text]) -> List<Int> {
+  needed
+    .filter(column => column is "amount" | "cap")
+    .filter_map(column => headings.find(column))
+    .filter(at => headings.get(at + 1) is some(next) and not needed.has(next))
+}
+
+// Whether two cells could be the parts of a number on either side of its first thousands comma.
+fn looks_like_one_number(first: Str, second: Str) -> Bool {
+  thousands = first.strip_prefix("-") else first.trim_prefix("+")
+  (units, decimals) = second.cut('.')
+  1 <= thousands.size <= 3
+    and units.size == 3
+    and [thousands, units, decimals else ""].all(part => part.bytes.all(byte => byte.is_digit()))
 }
 
 // Every kind of record has a date or a number. A date may have been joined to other text.
