@@ -1,18 +1,9 @@
 # Notes
 
 ## Open questions about the spec
-Each of these is accepted without a word today, and can give a wrong amount. Each can also be right.
-1. Should a repeated row of back_pay.csv be refused or pointed out? Both count, so a row that's pasted
-   twice hides pay that's owed.
-2. Should a correction that adds an entry be pointed out? If it was meant to replace one, and has the
-   wrong date or category, both are paid.
-3. Should a `corrected_on` after today be refused? One typed as 2062 overrides every later correction.
-4. Should editing a timesheet entry that has a correction be noticed? The correction still stands, and
-   the program can't tell which is newer.
-5. Should leave that ends before the apprentice's start be refused? It changes nothing, so a wrong year
-   lets the real leave count as served.
-6. Should a pay period that begins before the start be pointed out? All of its wages count, so pay from
-   an earlier job with the same employer hides back pay.
+1. Should the rule on thousands commas cover the wage table's hours too? Under the headings
+   `step,rate,work_hours,class_hours,months,note`, a last row `2,22.00,1,000,144,6` is read as 1 work
+   hour, 0 classroom hours and 144 months, and is accepted.
 
 ## Rules that must always hold
 1. I get each raise on the first day that I have its work hours, its classroom hours and its months,
@@ -25,6 +16,8 @@ Each of these is accepted without a word today, and can give a wrong amount. Eac
 7. A record that can't be understood stops the report. It's never skipped or guessed at.
 8. A correction of 0 hours that has nothing to remove always stops the report or is pointed out.
 9. No quote, wherever it's typed, makes a row vanish without a word.
+10. A correction that adds hours with no timesheet row behind them always stops the report or is
+    pointed out, unless a later correction replaces it.
 
 ## Other rules
 - There's no overtime, so every hour earns its step's rate. An overtime premium that's left in the pay
@@ -50,14 +43,19 @@ Each of these is accepted without a word today, and can give a wrong amount. Eac
 - More than 24 hours of work, or of class, in a day is refused.
 - Timesheets are checked after corrections, so a correction also mends an entry that would be refused,
   as long as its cells can be read. A timesheet row of 0 hours is ignored, except as something for a
-  correction to remove.
+  correction to remove or replace.
 - A correction of 0 hours with nothing to remove is refused or pointed out even if a later correction
-  replaces it. Its date is never refused, even if it's before the apprentice's start or after today.
-- The lines about such corrections follow all those about work during leave, in the order of
-  corrections.csv. One apprentice's report shows only their own.
-- Corrections and back pay count whatever their dates, even future ones.
+  replaces it. Its `date` is never refused, even if it's before the apprentice's start or after today.
+- A correction that adds an entry counts. It's pointed out even if it replaces an earlier correction.
+- The lines about corrections that have nothing to remove or add an entry follow all those about work
+  during leave, together in the order of corrections.csv. One apprentice's report shows only their own.
+- A `corrected_on` after today is refused, whatever the correction's hours. Back pay counts whatever its
+  date, even a future one.
+- A row of back_pay.csv with the same apprentice, date and amount as an earlier one is refused, whatever
+  their extra columns say.
 - One apprentice's pay periods can't overlap, and wages can't be negative. Work before or between pay
   periods is owed in full, and each such gap is rounded like a period.
+- Leave that ends before the apprentice's start is refused. Leave that only begins before it is accepted.
 - Leave may overlap other leave, or lie in the future. Work and classes during leave still count, so a
   raise can fall during leave. The report points out such work under "To check".
 - A rate, a cap or a required number of hours can be up to 1,000,000, and a payment up to 10,000,000.
