@@ -249,10 +249,21 @@ fn Roster.add_paychecks(edit self, rows: [Row<PayRow>]) {
 fn Roster.add_back_pay(edit self, rows: [Row<BackPayRow>]) {
   claim if succeeds { gained_back_pay(old self, self, rows) }
 
+  var lines = Map<(Text, BackPay), Int>()
   for done, row in rows {
     invariant gained_back_pay(old self, self, rows[..done])
 
     edit apprentice = @named(row.value.apprentice, row.place)
-    apprentice.back_pay.push(BackPay { day: row.value.date.day_number(), amount: row.value.amount })
+    payment = BackPay { day: row.value.date.day_number(), amount: row.value.amount }
+
+    // A row that was pasted twice would hide pay that's still owed.
+    if lines.get((apprentice.name, payment)) is some(line) {
+      fail row.place.problem(
+        "line {line} has the same apprentice, date and amount, so keep just one, or enter their sum if both were paid"
+      )
+    }
+
+    lines[(apprentice.name, payment)] = row.place.line
+    apprentice.back_pay.push(payment)
   }
 }

@@ -90,3 +90,16 @@ test "other records that can't be right are refused" {
   expect refusal(:back_pay, "Al,2026-02-01,9")
     == "back_pay.csv, line 2: Al isn't in apprentices.csv"
 }
+
+test "back pay with the apprentice, date and amount of an earlier row is refused" {
+  (first, again) = each(("24.00", "24"), ("-5.5", "-5.50"), ("0", "-0"))
+  expect refusal(:back_pay, "Ana,2026-03-20,{first}\nAna,2026-03-13,32.00\nANA,2026-03-20,{again}")
+    == "back_pay.csv, line 4: line 2 has the same apprentice, date and amount, so keep just one, or enter their sum if both were paid"
+}
+
+test "back pay that differs in its apprentice, date or amount all counts" {
+  other =
+    each("Bo,2026-03-20,24", "Ana,2026-03-21,24", "Ana,2026-03-20,24.01", "Ana,2026-03-20,-24")
+  roster = read([(:apprentices, "Bo,2026-01-05"), (:back_pay, "Ana,2026-03-20,24\n{other}")])
+  expect roster.apprentices.values().sum(listed => listed.back_pay.size) == 2
+}
