@@ -74,8 +74,9 @@ fn random_person(edit rng: Rng, name: Str) -> Person {
     List.filled_by(last_day + 1, day => if day < start { 0 } else { some_hours(edit rng, 7) })
   var leave = List<(Int, Int?)>()
   for _ in 0..rng.below(4) {
+    // Leave may begin before the start, but can't end before it.
     from = rng.below(last_day)
-    leave.push((from, if rng.below(10) == 0 { none } else { from + rng.below(30) }))
+    leave.push((from, if rng.below(10) == 0 { none } else { max(from + rng.below(30), start) }))
   }
 
   // Payroll may skip a period or a few days, and may have stopped long ago.

@@ -217,6 +217,12 @@ fn Roster.add_leave(edit self, rows: [Row<LeaveRow>]) {
     }
 
     edit apprentice = @named(name, row.place)
+
+    // Such leave changes nothing, so a wrong year would let the real leave count as served.
+    if to is some(last) and last.day_number() < apprentice.start {
+      fail row.place.problem("the leave ends before {apprentice.name} started")
+    }
+
     apprentice.leave.push(Leave { from: from.day_number(), to: to.map(last => last.day_number()) })
   }
 }

@@ -91,6 +91,12 @@ test "other records that can't be right are refused" {
     == "back_pay.csv, line 2: Al isn't in apprentices.csv"
 }
 
+test "leave may begin before the apprentice's start, but not end before it" {
+  expect refusal(:leave, "ana,2025-12-29,2026-01-04")
+    == "leave.csv, line 2: the leave ends before Ana started"
+  expect refusal(:leave, "Ana,2025-12-29," + each("2026-01-05", "2027-01-05", "")) == "accepted"
+}
+
 test "back pay with the apprentice, date and amount of an earlier row is refused" {
   (first, again) = each(("24.00", "24"), ("-5.5", "-5.50"), ("0", "-0"))
   expect refusal(:back_pay, "Ana,2026-03-20,{first}\nAna,2026-03-13,32.00\nANA,2026-03-20,{again}")
