@@ -125,11 +125,12 @@ fn timesheet_rows(person: Person, edit rng: Rng) -> List<(Sheet, Text)> {
       }
 
       for _ in 0..rng.below(3) { rows.push((:timesheets, "{slot},{rng.below(40)}")) }
+      made = min(day + 2, last_day)
       if rng.below(2) == 0 {
-        rows.push((:corrections, "{slot},{rng.below(40)},{date(day + 1)}"))
+        rows.push((:corrections, "{slot},{rng.below(40)},{date(made - 1)}"))
       }
 
-      rows.push((:corrections, "{slot},{two_places(hours)},{date(day + 2)}"))
+      rows.push((:corrections, "{slot},{two_places(hours)},{date(made)}"))
     }
   }
 

@@ -42,11 +42,11 @@ pub fn read_roster(files: Sheets, categories: [Category], today: Day) -> Roster 
   // Everyone has just the records that bear their name, each of them once, and no row is skipped.
   claim if succeeds { has_apprentices(result, apprentice_rows(files)) }
   claim if succeeds {
-    has_work(result, read_timesheets(files).entries, keys_of(categories))
+    has_work(result, read_timesheets(files, today).entries, keys_of(categories))
   }
 
   claim if succeeds {
-    has_strays(result, read_timesheets(files).strays, keys_of(categories))
+    has_strays(result, read_timesheets(files, today).strays, keys_of(categories))
   }
 
   claim if succeeds { has_classes(result, class_rows(files)) }
@@ -56,7 +56,7 @@ pub fn read_roster(files: Sheets, categories: [Category], today: Day) -> Roster 
 
   var roster = Roster { apprentices: Map(), today }
   roster.add_apprentices(apprentice_rows(files))
-  roster.add_timesheets(read_timesheets(files), keys_of(categories))
+  roster.add_timesheets(read_timesheets(files, today), keys_of(categories))
   roster.add_other_records(files)
   roster
 }

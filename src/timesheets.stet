@@ -6,7 +6,7 @@ import csv
 import time { Date }
 import unicode
 import ./sheets { Place, Row, Sheets }
-import ./units { Day, Hours, Name }
+import ./units { Day, Hours, Name, date_text }
 
 // What an entry is for. The names are in the form in which they're compared.
 pub data Slot { apprentice: Text, date: Date, category: Text }
@@ -49,7 +49,7 @@ pub spec fn is_true_timesheet(right: [Entry], entries: [Entry], corrections: [Co
   }
 }
 
-pub fn read_timesheets(files: Sheets) -> Timesheets {
+pub fn read_timesheets(files: Sheets, today: Day) -> Timesheets {
   claim if succeeds {
     is_true_timesheet(result.entries, read_entries(files), read_corrections(files))
       and every entry in result.entries { entry.hours != 0 }
@@ -63,8 +63,17 @@ pub fn read_timesheets(files: Sheets) -> Timesheets {
     }
   }
 
+  // No correction can override one that's made after today, as one typed with the year 2062 would.
+  claim if succeeds {
+    every correction in read_corrections(files) { correction.made <= today }
+  }
+
   entries = read_entries(files)
   corrections = read_corrections(files)
+  if corrections.first_where(correction => correction.made > today) is some(future) {
+    fail future.entry.place.problem("corrected_on: {date_text(future.made)} is after today")
+  }
+
   Timesheets {
     // This comes first so that the uncorrected entries can be freed sooner, which saves memory.
     strays: strays(entries, corrections),

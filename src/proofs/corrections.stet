@@ -37,8 +37,8 @@ pub proof fn corrected_is_as_if_always_right(
   }
 
   timesheets.true_timesheets_agree(
-    read_timesheets(faulty).entries,
-    read_timesheets(right).entries,
+    read_timesheets(faulty, today).entries,
+    read_timesheets(right, today).entries,
     read_entries(right),
     read_entries(faulty),
     read_corrections(faulty),

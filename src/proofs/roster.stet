@@ -35,8 +35,8 @@ pub proof fn same_entries_give_same_records(
   require read_roster(faulty, categories, today) returns _,
     read_roster(right, categories, today) returns _
   require is_permutation(
-    cells_of(read_timesheets(faulty).entries),
-    cells_of(read_timesheets(right).entries),
+    cells_of(read_timesheets(faulty, today).entries),
+    cells_of(read_timesheets(right, today).entries),
   )
 
   claim have_same_people(
@@ -63,8 +63,8 @@ pub proof fn same_entries_give_same_records(
     same_work(
       one,
       other,
-      read_timesheets(faulty).entries,
-      read_timesheets(right).entries,
+      read_timesheets(faulty, today).entries,
+      read_timesheets(right, today).entries,
       keys_of(categories),
       key,
     )
