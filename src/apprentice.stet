@@ -26,6 +26,9 @@ pub data Apprentice {
 
   // The lines of corrections.csv on which a correction of 0 hours has nothing to remove.
   stray_lines: List<Int> = [],
+
+  // The lines on which a correction adds an entry that isn't on the timesheet.
+  addition_lines: List<Int> = [],
 }
 
 // The work may be in any order, since a correction moves its entry to the end of the list.

@@ -313,6 +313,95 @@ test "corrections to check follow work during leave, in their file's order" with
   })
 }
 
+test "corrections that add an entry are listed among those with nothing to remove" with scenarios {
+  rows: List<(Sheet, Text)> = [
+    (:leave, "Ben,2026-01-06,2026-01-09"),
+    (:corrections, "ben,2026-01-06,conduit,4,2026-03-01"),
+    (:corrections, "Ana,2026-01-09,conduit,0,2026-03-01"),
+    (:corrections, "Ana,2026-01-08,wiring,6,2026-03-02"),
+    (:corrections, "Ana,2026-01-08,wiring,8,2026-03-01"),
+    (:corrections, "Ana,2026-01-12,wiring,0,2026-03-01"),
+  ]
+
+  on_everyone = """
+    Steps reached by 2026-04-03
+    Apprentice  Step   Rate  From
+    Ana         1     20.00  2026-01-05
+    Ana         2     22.00  2026-01-07
+    Ben         1     20.00  2026-01-05
+
+    Back pay
+    Apprentice  Earned  Wages paid  Back pay issued    Owed  Overpaid  Awaiting payroll
+    Ana         628.00      480.00             0.00  148.00      0.00              0.00
+    Ben         240.00      160.00             0.00   80.00      0.00              0.00
+    Total       868.00      640.00             0.00  228.00      0.00              0.00
+
+    To check
+    Ben has work during leave, first on 2026-01-06.
+    Ben's correction on line 2 of corrections.csv adds an entry that isn't on the timesheet.
+    Ana's correction on line 3 of corrections.csv has nothing to remove.
+    Ana's correction on line 4 of corrections.csv adds an entry that isn't on the timesheet.
+    Ana's correction on line 6 of corrections.csv has nothing to remove.
+
+    """
+
+  on_ana = """
+    Ana, started 2026-01-05, as of 2026-04-03
+
+    Step   Rate  From        Work hours met  Class hours met  Months met
+    1     20.00  2026-01-05  2026-01-05      2026-01-05       2026-01-05
+    2     22.00  2026-01-07  2026-01-07      2026-01-05       2026-01-05
+
+    Category  Worked    Cap  Counted
+    wiring     30.00  60.00    30.00
+    conduit     0.00  30.00     0.00
+
+    Pay from    To          Hours  Earned    Paid  Difference
+    2026-01-01  2026-01-31  30.00  628.00  480.00      148.00
+
+    Earned           628.00
+    Wages paid       480.00
+    Back pay issued    0.00
+    Back pay owed    148.00
+
+    To check
+    Ana's correction on line 3 of corrections.csv has nothing to remove.
+    Ana's correction on line 4 of corrections.csv adds an entry that isn't on the timesheet.
+    Ana's correction on line 6 of corrections.csv has nothing to remove.
+
+    """
+
+  scenarios.run(main, autostart: false, () => {
+    expect run_small(rows) == CommandResult { stdout: on_everyone }
+    expect run_small(rows, " --apprentice Ana") == CommandResult { stdout: on_ana }
+  })
+}
+
+test "a timesheet row of 0 hours ends the reminder of an added entry" with scenarios {
+  reminder =
+    "Ana's correction on line 2 of corrections.csv adds an entry that isn't on the timesheet."
+  with_example(() => {
+    add_row("corrections.csv", "Ana,2026-02-11,wiring,6,2026-03-01")
+    reminded = run_command(command).stdout
+    expect reminded.contains(" 180.00 ")
+
+    add_row("timesheets.csv", "Ana,2026-02-11,wiring,0")
+    expect reminded == "{run_command(command).stdout}\nTo check\n{reminder}\n"
+  })
+}
+
+test "a correction that adds an entry which can't be right stops the report" {
+  (cells, complaint) = each(
+    ("anna,2026-01-08,wiring,6", "anna isn't in apprentices.csv"),
+    ("Ana,2026-01-08,wirng,6", "wirng isn't in categories.csv"),
+    ("Ana,2025-01-08,wiring,6", "2025-01-08 is before Ana started"),
+    ("Ana,2026-01-08,wiring,-6", "hours: has to be from 0 to 24"),
+  )
+
+  files = sheets_with(small_program + [(Sheet.corrections, "{cells},2026-03-01")])
+  expect complaint_about(files) == "corrections.csv, line 2: {complaint}"
+}
+
 // A row of the timesheet if `made` is 0, and otherwise a correction made on that day of March.
 data DrawnRow { name: Text, date: Text, category: Text, hours: Int, made: Int }
 
@@ -370,8 +459,10 @@ fn outcome(rows: [DrawnRow], only: Text?) -> Text {
 fn model_outcome(rows: [DrawnRow], only: Text?) -> Text {
   var to_check = ""
   for at, row in rows.filter(each_row => each_row.made > 0) {
-    has_something_to_remove = rows.any(other => other.is_same_entry(row) and other.made < row.made)
-    if row.hours != 0 or has_something_to_remove { continue }
+    history = rows.filter(other => other.is_same_entry(row))
+    is_stray = row.hours == 0 and history.all(other => other.made >= row.made)
+    is_addition = row.hours > 0 and history.all(other => 0 < other.made <= row.made)
+    if not is_stray and not is_addition { continue }
 
     line = at + 2
     if row.name == "Anna" {
@@ -383,9 +474,13 @@ fn model_outcome(rows: [DrawnRow], only: Text?) -> Text {
     }
 
     if only is none or only == row.name {
-      to_check.add(
-        "{row.name}'s correction on line {line} of corrections.csv has nothing to remove.\n"
-      )
+      doubt = if is_stray {
+        "has nothing to remove"
+      } else {
+        "adds an entry that isn't on the timesheet"
+      }
+
+      to_check.add("{row.name}'s correction on line {line} of corrections.csv {doubt}.\n")
     }
   }
 
@@ -403,7 +498,7 @@ fn model_outcome(rows: [DrawnRow], only: Text?) -> Text {
   }
 }
 
-test "corrections give the true report, and none with nothing to remove is missed" (seed: u64) {
+test "corrections give the true report, and just the doubtful ones are pointed out" (seed: u64) {
   var rng = random.new(seed)
   rows = draw_rows(edit rng)
   readers: List<Text?> = [none, "Ana", "Ben"]
@@ -631,6 +726,55 @@ test "back pay that's added to the line of headings stops the report" with scena
       stderr: "wagestep: back_pay.csv, line 1: a row has run into the headings\n",
     }
   })
+}
+
+test "records that only come near being refused or pointed out all count" {
+  timesheets = """
+    apprentice,date,category,hours,job
+    Ana,2026-01-05,wiring,8,101
+    Ana,2026-01-06,wiring,8,101
+    Ana,2026-01-07,wiring,8,"Elm St, 2"" pipe"
+    Ana,2026-01-08,wiring,0,101
+    Ben,2026-01-05,conduit,8,102
+
+    """
+
+  back_pay = """
+    apprentice,date,amount,check
+    Ana,2026-03-20,48.00,101
+    Ana,2026-03-20,24,1041
+    Ana,2026-04-10,24,
+    Ben,2026-03-20,24.00,102
+
+    """
+
+  expected = """
+    Steps reached by 2026-04-03
+    Apprentice  Step   Rate  From
+    Ana         1     20.00  2026-01-05
+    Ana         2     22.00  2026-01-07
+    Ben         1     20.00  2026-01-05
+    Cy          1     20.00  2026-02-02
+
+    Back pay
+    Apprentice  Earned  Wages paid  Back pay issued   Owed  Overpaid  Awaiting payroll
+    Ana         628.00      480.00            96.00  52.00      0.00              0.00
+    Ben         160.00      160.00            24.00   0.00     24.00              0.00
+    Cy            0.00        0.00             0.00   0.00      0.00              0.00
+    Total       788.00      640.00           120.00  52.00     24.00              0.00
+
+    """
+
+  added: List<(Sheet, Text)> = [
+    (:apprentices, "Cy,2026-02-02"),
+    (:corrections, "Ana,2026-01-08,wiring,6,2026-04-03"),
+    (:leave, "Cy,2026-01-26,2026-02-02"),
+  ]
+
+  var files = sheets_with(small_program + added)
+  files[:timesheets] = timesheets
+  files[:back_pay] = back_pay
+  expect report(files, none, day("2026-04-03")) == expected
 }
 
 test "no file is optional, and one that isn't UTF-8 isn't guessed at" with scenarios {

@@ -49,6 +49,10 @@ pub fn read_roster(files: Sheets, categories: [Category], today: Day) -> Roster 
     has_strays(result, read_timesheets(files, today).strays, keys_of(categories))
   }
 
+  claim if succeeds {
+    has_additions(result, read_timesheets(files, today).additions)
+  }
+
   claim if succeeds { has_classes(result, class_rows(files)) }
   claim if succeeds { has_leave(result, leave_rows(files)) }
   claim if succeeds { has_paychecks(result, pay_rows(files)) }
@@ -110,6 +114,7 @@ fn Roster.add_apprentices(edit self, rows: [Row<ApprenticeRow>]) {
 
 // Strays come first, since the hours that one was meant to remove may be why other work is refused.
 fn Roster.add_timesheets(edit self, recorded: Timesheets, category_keys: [Text]) {
+  proved require every added in recorded.additions { recorded.entries.has(added) }
   claim succeeds
     == (are_listed(old self, recorded.strays, category_keys)
       and is_possible_timesheet(old self, recorded.entries, category_keys))
@@ -117,6 +122,7 @@ fn Roster.add_timesheets(edit self, recorded: Timesheets, category_keys: [Text])
 
   @add_strays(recorded.strays, category_keys)
   @add_work(recorded.entries, category_keys)
+  @note_additions(recorded.additions)
 }
 
 // A stray's date isn't checked. However wrong it is, the report only points the row out.
@@ -183,6 +189,18 @@ fn Roster.add_work(edit self, entries: [Entry], category_keys: [Text]) {
     }
 
     apprentice.work.push(Work { day, category, hours })
+  }
+}
+
+fn Roster.note_additions(edit self, additions: [Entry]) {
+  claim succeeds == every added in additions { is_listed(old self, added.slot.apprentice) }
+  claim if succeeds { gained_additions(old self, self, additions) }
+
+  for done, added in additions {
+    invariant gained_additions(old self, self, additions[..done])
+
+    edit apprentice = @named(added.slot.apprentice, added.place)
+    apprentice.addition_lines.push(added.place.line)
   }
 }
 

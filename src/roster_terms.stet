@@ -117,6 +117,21 @@ spec fn has_strays(roster: Roster, strays: [Correction], category_keys: [Text]) 
   }
 }
 
+spec fn lines_of(entries: [Entry], key: Text) -> [Int] {
+  entries.filter(entry => is_for(entry.slot.apprentice, key)).map(entry => entry.place.line)
+}
+
+spec fn gained_additions(before: Roster, after: Roster, additions: [Entry]) -> Bool {
+  has_each_changed(before, after, (key, was, now) => {
+    now == Apprentice { ..was, addition_lines: now.addition_lines }
+      and now.addition_lines == was.addition_lines + lines_of(additions, key)
+  })
+}
+
+spec fn has_additions(roster: Roster, additions: [Entry]) -> Bool {
+  every key, listed in roster.apprentices { listed.addition_lines == lines_of(additions, key) }
+}
+
 spec fn gained_timesheets(
   before: Roster,
   after: Roster,
@@ -125,7 +140,13 @@ spec fn gained_timesheets(
 ) -> Bool {
   has_strays(after, recorded.strays, category_keys)
     and has_each_changed(before, after, (key, was, now) => {
-      now == Apprentice { ..was, work: now.work, stray_lines: now.stray_lines }
+      now == Apprentice {
+        ..was,
+        work: now.work,
+        stray_lines: now.stray_lines,
+        addition_lines: now.addition_lines,
+      }
+        and now.addition_lines == was.addition_lines + lines_of(recorded.additions, key)
         and every work: Work {
           now.work.count_of(work)
             == was.work.count_of(work) + times_entered(recorded.entries, key, work, category_keys)
@@ -157,6 +178,7 @@ spec fn kept_timesheets(before: Roster, after: Roster) -> Bool {
       and now.start == was.start
       and now.work == was.work
       and now.stray_lines == was.stray_lines
+      and now.addition_lines == was.addition_lines
   })
 }
 

@@ -17,9 +17,10 @@ pub data Entry { slot: Slot, hours: Hours, place: Place }
 // `entry` takes the place of whatever was in its slot. The names here are as they were typed.
 pub data Correction { entry: Entry, made: Day, apprentice: Text, category: Text }
 
-// An entry of no hours is the same as no entry, so those are left out of `entries`. A correction of
-// 0 hours that has nothing to remove is likely to be mistyped, so it's kept in `strays`.
-pub data Timesheets { entries: List<Entry>, strays: List<Correction> }
+// An entry of no hours is the same as no entry, so those are left out of `entries`. Two kinds of
+// correction may well be mistyped: `strays` have 0 hours and nothing to remove, and `additions` are
+// the entries that have no timesheet row behind them.
+pub data Timesheets { entries: List<Entry>, strays: List<Correction>, additions: List<Entry> }
 
 data TimesheetRow is csv.Csv { apprentice: Name, date: Date, category: Name, hours: Hours }
 
@@ -63,6 +64,23 @@ pub fn read_timesheets(files: Sheets, today: Day) -> Timesheets {
     }
   }
 
+  claim if succeeds {
+    every entry: Entry {
+      result.additions.has(entry)
+        == is_addition(read_entries(files), read_corrections(files), entry)
+    }
+  }
+
+  // No hours are paid unnoticed with no timesheet row behind them.
+  claim if succeeds {
+    every entry: Entry {
+      result.additions.has(entry)
+        == (result.entries.has(entry)
+          and entry.hours > 0
+          and not has_row(read_entries(files), entry.slot))
+    }
+  }
+
   // No correction can override one that's made after today, as one typed with the year 2062 would.
   claim if succeeds {
     every correction in read_corrections(files) { correction.made <= today }
@@ -74,10 +92,11 @@ pub fn read_timesheets(files: Sheets, today: Day) -> Timesheets {
     fail future.entry.place.problem("corrected_on: {date_text(future.made)} is after today")
   }
 
+  unmatched = without_a_row(entries, corrections)
   Timesheets {
-    // This comes first so that the uncorrected entries can be freed sooner, which saves memory.
-    strays: strays(entries, corrections),
     entries: corrected(entries, corrections).filter(entry => entry.hours != 0),
+    strays: strays(unmatched),
+    additions: additions(unmatched),
   }
 }
 
@@ -245,16 +264,45 @@ spec fn has_nothing_to_remove(
     }
 }
 
-// Returns the corrections of 0 hours that have nothing to remove, even those that a later one
-// replaces.
-fn strays(entries: [Entry], corrections: [Correction]) -> List<Correction> {
+spec fn has_row(entries: [Entry], at: Slot) -> Bool {
+  any entry in entries { entry.slot == at }
+}
+
+// Whether `added` is from a correction that stands, has hours and has no row on the timesheet.
+spec fn is_addition(entries: [Entry], corrections: [Correction], added: Entry) -> Bool {
+  added.hours > 0 and not has_row(entries, added.slot) and any correction in corrections {
+    correction.entry == added and is_latest(corrections, correction)
+  }
+}
+
+// Returns the corrections whose slots have no row on the timesheet, not even one of 0 hours.
+fn without_a_row(entries: [Entry], corrections: [Correction]) -> List<Correction> {
+  claim every correction: Correction {
+    result.has(correction)
+      == (corrections.has(correction) and not has_row(entries, correction.entry.slot))
+  }
+
+  var slots = Set.of(corrections.map(correction => correction.entry.slot))
+  for done, entry in entries {
+    invariant every correction in corrections {
+      slots.has(correction.entry.slot) == not has_row(entries[..done], correction.entry.slot)
+    }
+
+    _ = slots.swap_remove(entry.slot)
+  }
+
+  corrections.filter(correction => slots.has(correction.entry.slot))
+}
+
+// Of corrections that have no timesheet row, returns those of 0 hours that have no earlier one to
+// remove either, even if a later one replaces them.
+fn strays(corrections: [Correction]) -> List<Correction> {
   claim every correction in corrections {
-    result.has(correction) == has_nothing_to_remove(entries, corrections, correction)
+    result.has(correction) == has_nothing_to_remove([], corrections, correction)
   }
 
   claim every stray in result { corrections.has(stray) }
 
-  // This ends up with the day of the first correction of each slot that isn't on the timesheet.
   var first_made = Map<Slot, Day>()
   for done, correction in corrections {
     invariant every earlier in corrections[..done] {
@@ -269,21 +317,17 @@ fn strays(entries: [Entry], corrections: [Correction]) -> List<Correction> {
     first_made[correction.entry.slot] = correction.made
   }
 
-  spec of_every_slot = first_made
-  for done, entry in entries {
-    invariant every at: Slot {
-      first_made.get(at)
-        == if entries[..done].any(earlier => earlier.slot == at) {
-          none
-        } else {
-          of_every_slot.get(at)
-        }
-    }
-
-    _ = first_made.swap_remove(entry.slot)
-  }
-
   corrections.filter(correction => {
     correction.entry.hours == 0 and first_made.get(correction.entry.slot) == correction.made
   })
+}
+
+// Of corrections that have no timesheet row, returns the entries of those that stand and have
+// hours.
+fn additions(corrections: [Correction]) -> List<Entry> {
+  claim if has_no_ties(corrections) {
+    every entry: Entry { result.has(entry) == is_addition([], corrections, entry) }
+  }
+
+  corrected([], corrections).filter(entry => entry.hours > 0)
 }

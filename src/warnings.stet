@@ -6,8 +6,8 @@ import ./units { date_text }
 
 // Returns the section that ends a report, which is empty if there's nothing to point out.
 pub fn warnings(apprentices: [Apprentice]) -> Text {
-  lines =
-    apprentices.filter_map(apprentice => work_on_leave(apprentice)) + stray_corrections(apprentices)
+  lines = apprentices.filter_map(apprentice => work_on_leave(apprentice))
+    + corrections_to_check(apprentices)
   if lines.is_empty() { return "" }
   "\nTo check\n{lines.map(line => printf.replace_control_chars(line)).join("\n")}\n"
 }
@@ -19,11 +19,20 @@ fn work_on_leave(apprentice: Apprentice) -> Text? {
   "{apprentice.name} has work during leave, first on {date_text(first)}."
 }
 
-// If such a correction has the wrong date, the hours that it was meant to remove are still paid.
-fn stray_corrections(apprentices: [Apprentice]) -> List<Text> {
-  strays =
-    apprentices.flat_map(apprentice => apprentice.stray_lines.map(line => (line, apprentice.name)))
-  strays.sorted().map(
-    ((line, name)) => "{name}'s correction on line {line} of corrections.csv has nothing to remove."
-  )
+// If a correction has the wrong date, the hours that it was meant to remove or replace are still
+// paid.
+fn corrections_to_check(apprentices: [Apprentice]) -> List<Text> {
+  var doubts = List<(Int, Text, Str)>()
+  for apprentice in apprentices {
+    for line in apprentice.stray_lines {
+      doubts.push((line, apprentice.name, "has nothing to remove"))
+    }
+
+    for line in apprentice.addition_lines {
+      doubts.push((line, apprentice.name, "adds an entry that isn't on the timesheet"))
+    }
+  }
+
+  doubts.sorted()
+    .map(((line, name, doubt)) => "{name}'s correction on line {line} of corrections.csv {doubt}.")
 }
