@@ -93,6 +93,7 @@ pub fn read_timesheets(files: Sheets, today: Day) -> Timesheets {
   }
 
   unmatched = without_a_row(entries, corrections)
+  proof only_the_unmatched_matter(entries, corrections, unmatched)
   Timesheets {
     entries: corrected(entries, corrections).filter(entry => entry.hours != 0),
     strays: strays(unmatched),
