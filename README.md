@@ -58,16 +58,28 @@ is accepted. The rule goes no further. `8,101` is still 8 hours on job 101, and 
 columns these can go unnoticed: a thousands comma in any other column, such as the wage table's hours,
 one whose next column isn't an extra one, and a decimal comma, as in `48,50`.
 
+**If a pay period begins before the apprentice's start,** enter only its wages for the apprenticeship,
+since all of its amount counts as paid. Leave may begin before the start too, but can't end before it.
+
+**Once you issue back pay,** add it to back_pay.csv alone, even if it went out with a paycheck. A row
+with the same apprentice, date and amount as an earlier one is refused, so enter two equal payments on
+one day as their sum.
+
 **To correct a timesheet,** edit it, or keep the original and add a row to corrections.csv. That row
 replaces the hours for its apprentice, date and category, or adds them if there were none, and 0
 removes them. To move hours, set the old entry to 0 and add the new one. If an entry is corrected
-more than once, the latest `corrected_on` stands, and editing the timesheet doesn't override it.
-**Once you issue back pay,** add it to back_pay.csv alone, even if it went out with a paycheck.
+more than once, the latest `corrected_on` stands, and editing the timesheet doesn't override it. A
+`corrected_on` after today is refused.
 
 A correction of 0 hours has nothing to remove if no timesheet row, and no correction with an earlier
 `corrected_on`, has its apprentice, date and category. If its apprentice or category isn't listed, it
 stops the report. Otherwise the report names its line under "To check", since a wrong date would leave
 the old hours in place. Mend that row, or delete it if you've already mended the timesheet.
+
+A correction adds an entry if it stands, has more than 0 hours, and no timesheet row has its
+apprentice, date and category. It counts, but the report names its line under "To check", since with a
+wrong date or category both the old hours and the new are paid. If it's right, add a timesheet row of
+0 hours for it, which confirms the entry and ends the reminder.
 
 Here a correction moves Ben's raise to February 5. He's owed 84.00 beyond the 32.00 that he's had,
 and nothing once that's issued:
@@ -102,8 +114,11 @@ and speak of the runs that reach an answer.
 - The corrected timesheet is refused exactly when it has an unlisted name, a date before the start or
   after today, hours outside 0 to 24, a repeated entry or more than 24 hours in a day.
 - Every correction of 0 hours that has nothing to remove is found. It's refused if its apprentice or
-  category isn't listed, and is otherwise noted for its apprentice. That nothing else is noted is only
-  tested.
+  category isn't listed, and is otherwise noted for its apprentice. That no other is noted as
+  having nothing to remove is only tested.
+- Every correction that adds an entry stops the report or is noted for its own apprentice, and no other
+  correction is noted as adding one.
+- No correction with a `corrected_on` after today is accepted.
 
 **Proved, about the dates and amounts:**
 - A step is reached on the first day that its capped work hours, classroom hours and months are all
@@ -124,9 +139,10 @@ and speak of the runs that reach an answer.
 **Only tested:**
 - Reading CSV text into rows and cells, reading each kind of record from its own file, and which
   spellings count as the same name. One test puts unreadable cells in every column of every file.
-  Others draw files with stray quotes or a missing line break, and check that no record is lost.
-- The refusals that aren't listed above, such as of a wage table out of order, and that valid records
-  are accepted, apart from the timesheet.
+  Others draw files with stray quotes, short rows or a missing line break, and check that no record is
+  lost, or draw amounts and caps with thousands commas, and check that no digit is.
+- The refusals that aren't listed above, such as of a wage table out of order, repeated back pay or
+  leave that ends before the start, and that valid records are accepted, apart from the timesheet.
 - The command's options and exit codes, and handing the records that were read to the calculation.
 - Printing the reports. That includes the totals, what's "to go", the table of categories and the lines
   under "To check".
