@@ -88,7 +88,7 @@ pub proof fn a_rate_never_falls(program: Program, apprentice: Apprentice, early:
 
   // All three kinds of progress only grow, so a step that's been reached stays reached.
   progress.counted_hours_never_fall(program.categories, apprentice.work)
-  progress.class_hours_never_fall(apprentice.classes)
-  progress.days_served_never_fall(apprentice.start, apprentice.leave)
+  progress.class_hours_never_fall(apprentice.classes)  // No class has negative hours.
+  progress.days_served_never_fall(apprentice.start, apprentice.leave)  // Leave only pauses them.
   prove qualifies(program.categories, program.steps[0], apprentice, early)
 }

@@ -37,9 +37,11 @@ proof fn months_add_up(date: Date, months: Months) {
         == whole_months(month_of(date), months) + later.day - date.day
     }
   } by {
-    // Each date is some days into its month, and the months' first days are whole months apart.
+    // Each date is some days into its month.
     into_month(date)
     into_month(later)
+
+    // The months' first days are whole months apart.
     later_month(month_of(date), months)
   }
 

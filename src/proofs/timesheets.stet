@@ -110,6 +110,7 @@ pub proof fn true_timesheets_agree(
   prove every cells in cells_of(one) + cells_of(other) {
     cells_of(one).count_of(cells) == cells_of(other).count_of(cells)
   } by {
+    // Each side's count is the one that `is_true_timesheet` speaks of.
     prove cells_of(one).count_of(cells) == times_listed(one, cells.0, cells.1)
     prove cells_of(other).count_of(cells) == times_listed(other, cells.0, cells.1)
   }
