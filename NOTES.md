@@ -1,16 +1,15 @@
 # Notes
 
 ## Open questions about the spec
-1. Should the rule on thousands commas cover the wage table's hours too? Under the headings
-   `step,rate,work_hours,class_hours,months,note`, a last row `2,22.00,1,000,144,6` is read as 1 work
-   hour, 0 classroom hours and 144 months, and is accepted.
+None.
 
 ## Rules that must always hold
 1. I get each raise on the first day that I have its work hours, its classroom hours and its months,
    and not a day earlier or later.
 2. My time on leave never counts toward my months served, and no day of it is taken off twice.
 3. My hours beyond a category's cap bring no raise closer.
-4. Every hour that I worked earns pay once, cap or no cap, at the rate that I had earned by that day.
+4. Every hour that I worked earns pay once, cap or no cap, at my step's rate in the table in force on
+   that day. My step is the highest that I had reached by then.
 5. Once my timesheet is corrected, my dates and amounts are what they'd be had it always been right.
 6. My back pay is what I earned less what I was paid, and back pay that was issued is never owed again.
 7. A record that can't be understood stops the report. It's never skipped or guessed at.
@@ -18,6 +17,9 @@
 9. No quote, wherever it's typed, makes a row vanish without a word.
 10. A correction that adds hours with no timesheet row behind them always stops the report or is
     pointed out, unless a later correction replaces it.
+11. Adding a table that's dated after my start never moves the day that I reach a step, and never
+    changes what I earned before its date.
+12. My rate never falls.
 
 ## Other rules
 - There's no overtime, so every hour earns its step's rate. An overtime premium that's left in the pay
@@ -25,7 +27,19 @@
 - Classroom hours count toward raises and earn nothing. A program that pays for them can also put them
   on the timesheet, in a category whose cap is 0.
 - An apprentice's overpayment in one pay period offsets their own shortfall in another.
-- One wage table covers all dates, so editing a rate changes what was earned in the past too.
+- Without an `effective` column, one wage table covers all dates. With one, rows with the same date are
+  a table, in force until the day before the next. Editing a rate changes what was earned under it.
+- An apprentice keeps the requirements of the table in force on their start. One who starts before the
+  first table is refused, even if they haven't started yet.
+- Every table lists just the first table's steps, in the same order, and no step pays less than it did
+  in the table before. A table that stops short is refused at its last row. Reports spell a step as the
+  first table does.
+- A listed step shows its rate on the day that it was reached. One that isn't reached yet shows today's
+  rate, or the rate on the start if that's later.
+- "Rate changes from new wage tables" has each day through today on which a table changes the rate of
+  the step held, even on leave. A day on which a step is reached has no row, and the start is such a day.
+- With dated tables, one apprentice's report names the table of their requirements, and lists each run
+  of days with the same step and rate. A table that leaves their rate alone doesn't end a run.
 - Headings may be in any order or case, and extra columns are ignored, but two columns with the same
   heading are refused. Files are UTF-8.
 - A CR by itself counts as a line break, so a cell can't have one.
@@ -34,8 +48,9 @@
 - The rule on thousands commas also takes in a number with a plus sign, or with spaces around its
   comma. It leaves out an extra column that happens to be headed `amount` or `cap`.
 - Names of apprentices, categories and steps match whatever their case.
-- Only the wage table's rows have to be in order. No step may pay or require less than the one before,
-  or require more work hours than the caps add up to.
+- Only the rows of wage_table.csv have to be in order, by date and then by step. In each table, even a
+  past or a future one, no step may pay or require less than the one before, or require more work hours
+  than the caps add up to.
 - A second timesheet row for an apprentice, date and category is refused, as is a second class row for
   an apprentice and date, and a second correction of one entry with the same `corrected_on`.
 - Work, a class or the end of a pay period is refused if it's before the apprentice's start or after
