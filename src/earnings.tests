@@ -1,16 +1,31 @@
 import ./apprentice { Work }
-import ./program { Category, Step }
+import ./program { Category, Step, WageTable }
+import ./units { Hours }
 
-const three_steps = Program {
-  steps: [
-    Step { name: "1", rate: 20, work_hours: 0, class_hours: 0, months: 0 },
-    Step { name: "2", rate: 22, work_hours: 10, class_hours: 0, months: 0 },
-    Step { name: "3", rate: 25, work_hours: 20, class_hours: 0, months: 0 },
-  ],
-  categories: [Category { name: "wiring", cap: 20 }, Category { name: "cleanup", cap: 1 }],
+// Each step takes `hours` more than the one before.
+fn wage_table(effective: Day?, rates: [Rate], hours: Int) -> WageTable {
+  steps = List.filled_by(rates.size, at => {
+    Step {
+      name: "{at + 1}",
+      rate: rates[at],
+      work_hours: Hours(at * hours),
+      class_hours: 0,
+      months: 0,
+    }
+  })
+
+  WageTable { effective, steps }
+}
+
+fn program_with(tables: [WageTable]) -> Program {
+  Program {
+    tables,
+    categories: [Category { name: "wiring", cap: 20 }, Category { name: "cleanup", cap: 1 }],
+  }
 }
 
 fn shifts_for(work: [Work]) -> List<Shift> {
+  three_steps = program_with([wage_table(none, [20, 22, 25], 10)])
   shifts(three_steps, Apprentice { name: "Ana", start: 1, work }, 9)
 }
 
@@ -31,4 +46,22 @@ test "two raises can fall on one day" {
 test "hours beyond a cap are paid in full" {
   expect shifts_for([Work { day: 1, category: 1, hours: 12 }])
     == [Shift { day: 1, hours: 12, rate: 20 }]
+}
+
+// Returns the rates of four days in a row, of 4 hours each.
+fn rates_from(start: Day, tables: [WageTable]) -> List<Rate> {
+  work = List.filled_by(4, at => Work { day: start + at, category: 0, hours: 4 })
+  shifts(program_with(tables), Apprentice { name: "Ana", start, work }, 9).map(shift => shift.rate)
+}
+
+test "a table's rates hold from its own day until the day before the next" {
+  tables = [wage_table(1, [20], 0), wage_table(2, [21], 0), wage_table(4, [22], 0)]
+  expect rates_from(1, tables) == [20, 21, 21, 22]
+}
+
+test "requirements follow the start, whether later ones are harder or easier" {
+  first = wage_table(1, [20, 22], 12)
+  expect rates_from(1, [first, wage_table(2, [21, 23], each(4, 20))]) == [20, 21, 23, 23]
+  expect rates_from(2, [first, wage_table(2, [21, 23], 8)]) == [21, 23, 23, 23]
+  expect rates_from(2, [first, wage_table(2, [21, 23], 16)]) == [21, 21, 21, 23]
 }

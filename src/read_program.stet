@@ -1,12 +1,13 @@
 // Reads wage_table.csv and categories.csv.
 import unicode
-import ./program { Category, Program, Step }
+import ./program { Category, Program, Step, WageTable }
 import ./sheets { Place, Sheets }
 
 pub fn read_program(files: Sheets) -> Program {
   // No row is skipped, changed or moved.
   claim if succeeds {
-    result.steps == sheets.rows<Step>(files, :wage_table).map(row => row.value)
+    result.tables.flat_map(wages => wages.steps)
+        == sheets.rows<Step>(files, :wage_table).map(row => row.value)
       and result.categories == sheets.rows<Category>(files, :categories).map(row => row.value)
   }
 
@@ -21,7 +22,7 @@ pub fn read_program(files: Sheets) -> Program {
     fail Place { sheet: :wage_table, line: 1 }.problem("there are no steps")
   }
 
-  Program { steps, categories }
+  Program { tables: [WageTable { effective: none, steps }], categories }
 }
 
 // Says why `step` can't follow the `earlier` ones, if it can't.

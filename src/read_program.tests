@@ -13,7 +13,7 @@ fn refusal(wage_table: Str, categories: Str = wiring) -> Text {
 
 test "a wage table is read as a spreadsheet saves it" {
   saved = "\u{feff}Months, Step ,Rate,Work_Hours,Class_Hours,Note\r\n0,A,20,0,0,\r\n,,,,,\r\n6, B ,22.5,100,7.25,\"x, y\"\r\n"
-  expect read(saved).steps == [
+  expect read(saved).tables[0].steps == [
     Step { name: "A", rate: 20, work_hours: 0, class_hours: 0, months: 0 },
     Step { name: "B", rate: 22.50, work_hours: 100, class_hours: 7.25, months: 6 },
   ]

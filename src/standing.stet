@@ -3,11 +3,12 @@
 import ./apprentice { Apprentice, BackPay }
 import ./earnings { rate_due }
 import ./pay { Balance, Ledger, Period, is_divided, spans }
-import ./program { Program, Step }
+import ./program { Program, Step, in_force }
 import ./raises { Milestones, is_dated }
 import ./units { Day }
 
-// `steps` has every step of the wage table, whether it's been reached or not.
+// `steps` has every step, whether it's been reached or not, with the apprentice's own requirements
+// and the rate to list for it.
 pub data Standing { steps: List<(Step, Milestones)>, ledger: Ledger, balance: Balance }
 
 // The hundredths of an hour on the timesheet from `from` through `to`, whatever their category.
@@ -47,6 +48,17 @@ pub spec fn is_balanced(balance: Balance, program: Program, apprentice: Apprenti
     and balance.overpaid.units == max(wages_paid + issued - earned, 0)
 }
 
+// The step at `at` as it's listed for an apprentice who reached it on `reached`, or hasn't yet.
+pub spec fn as_listed(program: Program, at: Int, start: Int, reached: Day?, today: Int) -> Step? {
+  required = try in_force(program, start).steps.get(at)
+  priced_on = if reached is some(day) { day } else if start > today { start } else { today }
+  Step {
+    ..required,
+    name: program.tables[0].steps[at].name,
+    rate: in_force(program, priced_on).steps[at].rate,
+  }
+}
+
 // Whether every date and amount is the one that follows from the records.
 pub spec fn is_assessed(
   assessed: Standing,
@@ -54,10 +66,12 @@ pub spec fn is_assessed(
   apprentice: Apprentice,
   today: Int,
 ) -> Bool {
-  assessed.steps.size == program.steps.size
-    and (every at, step in program.steps {
-      assessed.steps[at].0 == step
-        and is_dated(assessed.steps[at].1, program.categories, step, apprentice, today)
+  required = in_force(program, apprentice.start).steps
+  assessed.steps.size == required.size
+    and (every at, step in required {
+      (listed, dates) = assessed.steps[at]
+      as_listed(program, at, apprentice.start, dates.reached(), today) == listed
+        and is_dated(dates, program.categories, step, apprentice, today)
     })
     and is_divided(assessed.ledger, apprentice.paychecks, apprentice.start, today)
     and (every period in assessed.ledger.periods { is_priced(period, program, apprentice) })
@@ -73,9 +87,13 @@ pub fn assess(program: Program, apprentice: Apprentice, today: Day) -> Standing 
       + (result.ledger.awaiting?.hours else 0).units
     == apprentice.work.sum(entry => entry.hours.units)
 
-  steps = program.steps.map(
-    step => (step, raises.milestones(program.categories, step, apprentice, today))
-  )
+  var steps = List<(Step, Milestones)>()
+  for at, step in program.table_on(apprentice.start).steps {
+    dates = raises.milestones(program.categories, step, apprentice, today)
+    rate = program.table_on(dates.reached() else max(today, apprentice.start)).steps[at].rate
+    steps.push((Step { ..step, name: program.step_name(at), rate }, dates))
+  }
+
   shifts = earnings.shifts(program, apprentice, today)
   ledger = pay.ledger(shifts, apprentice.paychecks, apprentice.start, today)
   balance = pay.balance(ledger.periods, apprentice.back_pay)

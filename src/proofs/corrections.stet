@@ -4,7 +4,7 @@ import ../apprentice { Apprentice, have_same_records }
 import ../earnings { rate_due }
 import ../months { days_to_serve }
 import ../pay { spans }
-import ../program { Program, Step }
+import ../program { Program, Step, in_force }
 import ../progress { attended_by, counted_by, served_before }
 import ../raises { Milestones, is_dated, is_first_day, qualifies }
 import ../roster { differ_only_in_work, read_roster }
@@ -159,8 +159,9 @@ proof fn one_standing(
   require is_assessed(one, program, a, today), is_assessed(other, program, b, today)
   claim one == other
 
-  prove every at in 0..program.steps.size { one.steps[at] == other.steps[at] } by {
-    same_dates(program, program.steps[at], a, b, today, one.steps[at].1, other.steps[at].1)
+  required = in_force(program, a.start).steps
+  prove every at in 0..required.size { one.steps[at] == other.steps[at] } by {
+    same_dates(program, required[at], a, b, today, one.steps[at].1, other.steps[at].1)
   }
 
   prove every from: Int, to: Int {
