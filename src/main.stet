@@ -37,7 +37,7 @@ type UnknownApprentice { name: Text }
 
 fn report(files: Sheets, only: Text?, today: Day) -> Text {
   program = read_program(files)
-  everyone = read_roster(files, program.categories, today)
+  everyone = read_roster(files, program, today)
   if only is some(name) {
     apprentice = everyone.find(name) else fail UnknownApprentice { name }
     return statement(program, apprentice, today) + warnings([apprentice])

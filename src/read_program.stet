@@ -1,7 +1,15 @@
 // Reads wage_table.csv and categories.csv.
+import csv
+import time { Date }
 import unicode
 import ./program { Category, Program, Step, WageTable }
 import ./sheets { Place, Sheets }
+import ./units { Day }
+
+data DateCell is csv.Csv { effective: Date }
+
+// A row of wage_table.csv. `effective` is none if the file has no such column.
+data WageRow { effective: Day?, step: Step, place: Place }
 
 pub fn read_program(files: Sheets) -> Program {
   // No row is skipped, changed or moved.
@@ -12,17 +20,70 @@ pub fn read_program(files: Sheets) -> Program {
   }
 
   categories = read_categories(files)
-  var steps = List<Step>()
-  for row in sheets.rows<Step>(files, :wage_table) {
-    if objection(row.value, steps, categories) is some(message) { fail row.place.problem(message) }
-    steps.push(row.value)
+  var tables = List<WageTable>()
+  for rows in wage_rows(files).chunks_by(row => row.effective) {
+    tables.push(read_table(rows, tables, categories))
   }
 
-  if steps.is_empty() {
+  if tables.is_empty() {
     fail Place { sheet: :wage_table, line: 1 }.problem("there are no steps")
   }
 
-  Program { tables: [WageTable { effective: none, steps }], categories }
+  Program { tables, categories }
+}
+
+fn wage_rows(files: Sheets) -> List<WageRow> {
+  steps = sheets.rows<Step>(files, :wage_table)
+  if not sheets.has_column(files, :wage_table, "effective") {
+    return steps.map(row => WageRow { effective: none, step: row.value, place: row.place })
+  }
+
+  dates = sheets.rows<DateCell>(files, :wage_table).map(row => row.value.effective)
+  var rows = List<WageRow>()
+  for at, row in steps {
+    if at > 0 and dates[at] < dates[at - 1] {
+      fail row.place.problem("effective: {dates[at]} is earlier than the row above")
+    }
+
+    rows.push(WageRow { effective: dates[at].day_number(), step: row.value, place: row.place })
+  }
+
+  rows
+}
+
+// `rows` all have the same date, and follow those of the `earlier` tables.
+fn read_table(rows: [WageRow], earlier: [WageTable], categories: [Category]) -> WageTable {
+  var steps = List<Step>()
+  for at, row in rows {
+    complaint = departure(row.step, at, earlier) else objection(row.step, steps, categories)
+    if complaint is some(message) { fail row.place.problem(message) }
+    steps.push(row.step)
+  }
+
+  if earlier.first() is some(first) and first.steps.get(steps.size) is some(missing) {
+    fail rows[rows.size - 1].place.problem(
+      "this table ends without step {missing.name}, which the first table has"
+    )
+  }
+
+  WageTable { effective: rows[0].effective, steps }
+}
+
+// Says why `step` can't be at position `at` of a table that follows the `earlier` ones, if it
+// can't.
+fn departure(step: Step, at: Size, earlier: [WageTable]) -> Text? {
+  first = try earlier.first()
+  expected =
+    first.steps.get(at) else return "step {step.name} is past the end of the first table's steps"
+  if not is_same_name(step.name, expected.name) {
+    return "step {step.name} is where the first table has step {expected.name}"
+  }
+
+  if step.rate < earlier[earlier.size - 1].steps[at].rate {
+    return "step {step.name} pays less than it did in the table before"
+  }
+
+  none
 }
 
 // Says why `step` can't follow the `earlier` ones, if it can't.

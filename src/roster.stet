@@ -5,10 +5,10 @@ import csv
 import time { Date }
 import unicode
 import ./apprentice { Apprentice, BackPay, Class, Leave, Paycheck, Work, have_same_records }
-import ./program { Category }
+import ./program { Category, Program }
 import ./sheets { Place, Problem, Row, Sheet, Sheets }
 import ./timesheets { Correction, Entry, Slot, Timesheets, cells_of, read_timesheets }
-import ./units { Amount, DailyHours, Day, Hours, Name }
+import ./units { Amount, DailyHours, Day, Hours, Name, date_text }
 
 // The apprentices are keyed by `unicode.name_key`, and are in the order of apprentices.csv.
 pub type Roster { pub readonly apprentices: Map<Text, Apprentice>, today: Day }
@@ -38,15 +38,15 @@ fn keys_of(categories: [Category]) -> List<Text> {
   categories.map(category => unicode.name_key(category.name))
 }
 
-pub fn read_roster(files: Sheets, categories: [Category], today: Day) -> Roster {
+pub fn read_roster(files: Sheets, program: Program, today: Day) -> Roster {
   // Everyone has just the records that bear their name, each of them once, and no row is skipped.
   claim if succeeds { has_apprentices(result, apprentice_rows(files)) }
   claim if succeeds {
-    has_work(result, read_timesheets(files, today).entries, keys_of(categories))
+    has_work(result, read_timesheets(files, today).entries, keys_of(program.categories))
   }
 
   claim if succeeds {
-    has_strays(result, read_timesheets(files, today).strays, keys_of(categories))
+    has_strays(result, read_timesheets(files, today).strays, keys_of(program.categories))
   }
 
   claim if succeeds {
@@ -58,9 +58,14 @@ pub fn read_roster(files: Sheets, categories: [Category], today: Day) -> Roster 
   claim if succeeds { has_paychecks(result, pay_rows(files)) }
   claim if succeeds { has_back_pay(result, back_pay_rows(files)) }
 
+  // Everyone has a wage table in force from their first day.
+  claim if succeeds {
+    none_start_before(apprentice_rows(files), program.tables[0].effective)
+  }
+
   var roster = Roster { apprentices: Map(), today }
-  roster.add_apprentices(apprentice_rows(files))
-  roster.add_timesheets(read_timesheets(files, today), keys_of(categories))
+  roster.add_apprentices(apprentice_rows(files), program.tables[0].effective)
+  roster.add_timesheets(read_timesheets(files, today), keys_of(program.categories))
   roster.add_other_records(files)
   roster
 }
@@ -98,17 +103,23 @@ fn day_so_far(date: Date, apprentice: Apprentice, today: Day, place: Place) -> D
   day
 }
 
-fn Roster.add_apprentices(edit self, rows: [Row<ApprenticeRow>]) {
+// `earliest` is the date of the first wage table, if it has one.
+fn Roster.add_apprentices(edit self, rows: [Row<ApprenticeRow>], earliest: Day?) {
   require @apprentices.is_empty()
   claim @today == old @today
   claim if succeeds { has_apprentices(self, rows) and has_no_records(self) }
+  claim if succeeds { none_start_before(rows, earliest) }
 
   for done, row in rows {
     invariant has_apprentices(self, rows[..done]) and has_no_records(self)
 
-    name = row.value.apprentice
+    (name, start) = (row.value.apprentice, row.value.start.day_number())
     if @find(name) is not none { fail row.place.problem("{name} is listed twice") }
-    @apprentices[unicode.name_key(name)] = Apprentice { name, start: row.value.start.day_number() }
+    if earliest is some(first) and start < first {
+      fail row.place.problem("{name} starts before the first wage table, of {date_text(first)}")
+    }
+
+    @apprentices[unicode.name_key(name)] = Apprentice { name, start }
   }
 }
 

@@ -1,14 +1,12 @@
 import ./helpers { day, sheets_with }
+import ./read_program { read_program }
 import ./sheets { Sheet }
 
-const categories: List<Category> = [
-  Category { name: "Wiring", cap: 10 },
-  Category { name: "Blueprints", cap: 10 },
-]
-
 fn read(rows: [(Sheet, Text)]) -> Roster {
-  files = sheets_with([(Sheet.apprentices, "Ana,2026-01-05")] + rows)
-  read_roster(files, categories, day("2026-06-30"))
+  var files = sheets_with([(Sheet.apprentices, "Ana,2026-01-05")] + rows)
+  files[:wage_table] = "effective,step,rate,work_hours,class_hours,months\n2026-01-05,1,20,0,0,0"
+  files[:categories] = "category,cap\nWiring,10\nBlueprints,10"
+  read_roster(files, read_program(files), day("2026-06-30"))
 }
 
 fn refusal(sheet: Sheet, rows: Str) -> Text {
@@ -108,4 +106,10 @@ test "back pay that differs in its apprentice, date or amount all counts" {
     each("Bo,2026-03-20,24", "Ana,2026-03-21,24", "Ana,2026-03-20,24.01", "Ana,2026-03-20,-24")
   roster = read([(:apprentices, "Bo,2026-01-05"), (:back_pay, "Ana,2026-03-20,24\n{other}")])
   expect roster.apprentices.values().sum(listed => listed.back_pay.size) == 2
+}
+
+test "an apprentice may start on the day of the first wage table, but not before it" {
+  expect refusal(:apprentices, "Bo,2026-01-05") == "accepted"
+  expect refusal(:apprentices, "Bo,2026-01-04")
+    == "apprentices.csv, line 3: Bo starts before the first wage table, of 2026-01-05"
 }

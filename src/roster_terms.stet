@@ -92,6 +92,12 @@ spec fn has_apprentices(roster: Roster, rows: [Row<ApprenticeRow>]) -> Bool {
     }
 }
 
+spec fn none_start_before(rows: [Row<ApprenticeRow>], earliest: Day?) -> Bool {
+  every row in rows {
+    earliest is not some(first) or first <= time.epoch_day(row.value.start)
+  }
+}
+
 spec fn has_no_records(roster: Roster) -> Bool {
   every _, listed in roster.apprentices {
     listed == Apprentice { name: listed.name, start: listed.start }

@@ -42,6 +42,19 @@ pub fn rows<T: csv.Csv + Owned>(sheets: Sheets, sheet: Sheet) -> List<Row<T>> {
   }
 }
 
+// Headings that can't be read have no columns, and `rows` says what's wrong with them.
+pub fn has_column(sheets: Sheets, sheet: Sheet, column: Str) -> Bool {
+  text = sheets.get(sheet) else panic("every sheet is loaded")
+  reader = read_headings(text) catch _ { return false }
+  reader.names.has(column)
+}
+
+fn read_headings(text: Str) -> csv.Reader {
+  var reader = csv.named_reader(text, ',')
+  reader.rename_columns(name => name.trim().lower_ascii())
+  reader
+}
+
 fn parse<T: csv.Csv + Owned>(text: Str, sheet: Sheet) -> List<Row<T>> {
   // A row is one line. Otherwise two stray quotes, such as ditto marks, would make one cell of the
   // rows between them.
@@ -51,8 +64,7 @@ fn parse<T: csv.Csv + Owned>(text: Str, sheet: Sheet) -> List<Row<T>> {
     )
   }
 
-  var reader = csv.named_reader(text, ',')
-  reader.rename_columns(name => name.trim().lower_ascii())
+  var reader = read_headings(text)
 
   // This can't wait for the first row. A file with one record and no headings would look empty.
   columns = csv.column_names<T>()

@@ -130,7 +130,7 @@ test "corrected records give each the statement that the model gives for the tru
 
   today = date(last_day).day_number()
   table_of_wages = read_program(files)
-  everyone = read_roster(files, table_of_wages.categories, today)
+  everyone = read_roster(files, table_of_wages, today)
   category_names = rows.filter(row => row.0 == :categories).map(row => Text(row.1.cut(',').0))
   leave_rows = rows.filter(row => row.0 == :leave).map(row => row.1)
   for person in world.people {

@@ -36,7 +36,7 @@ test "corrected records give the report that the model gives for the true ones" 
 
   today = date(last_day).day_number()
   table_of_wages = read_program(files)
-  everyone = read_roster(files, table_of_wages.categories, today)
+  everyone = read_roster(files, table_of_wages, today)
   report = summary(table_of_wages, everyone.apprentices.values(), today)
   expect plain_lines(report) == model_report(world)
 }

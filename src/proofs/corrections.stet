@@ -22,13 +22,13 @@ pub proof fn corrected_is_as_if_always_right(
   key: Text,
 ) {
   require differ_only_in_work(faulty, right)
-  require read_roster(faulty, program.categories, today) returns _
-  require read_roster(right, program.categories, today) returns _
+  require read_roster(faulty, program, today) returns _
+  require read_roster(right, program, today) returns _
   require is_true_timesheet(read_entries(right), read_entries(faulty), read_corrections(faulty))
   require read_corrections(right).is_empty()
 
-  spec corrected = read_roster(faulty, program.categories, today).apprentices.get(key)
-  spec always_right = read_roster(right, program.categories, today).apprentices.get(key)
+  spec corrected = read_roster(faulty, program, today).apprentices.get(key)
+  spec always_right = read_roster(right, program, today).apprentices.get(key)
   claim (corrected is none) == (always_right is none)
   claim if corrected is some(a) and always_right is some(b) {
     if assess(program, a, today) returns one {
@@ -43,7 +43,7 @@ pub proof fn corrected_is_as_if_always_right(
     read_entries(faulty),
     read_corrections(faulty),
   )
-  roster.same_entries_give_same_records(faulty, right, program.categories, today)
+  roster.same_entries_give_same_records(faulty, right, program, today)
   if corrected is some(a) and always_right is some(b) {
     same_records_give_same_standing(program, a, b, today)
   }

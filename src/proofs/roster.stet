@@ -28,24 +28,21 @@ pub spec fn have_same_people(one: Roster, other: Roster) -> Bool {
 pub proof fn same_entries_give_same_records(
   faulty: Sheets,
   right: Sheets,
-  categories: [Category],
+  program: Program,
   today: Day,
 ) {
   require differ_only_in_work(faulty, right)
-  require read_roster(faulty, categories, today) returns _,
-    read_roster(right, categories, today) returns _
+  require read_roster(faulty, program, today) returns _,
+    read_roster(right, program, today) returns _
   require is_permutation(
     cells_of(read_timesheets(faulty, today).entries),
     cells_of(read_timesheets(right, today).entries),
   )
 
-  claim have_same_people(
-    read_roster(faulty, categories, today),
-    read_roster(right, categories, today),
-  )
+  claim have_same_people(read_roster(faulty, program, today), read_roster(right, program, today))
 
-  one = read_roster(faulty, categories, today)
-  other = read_roster(right, categories, today)
+  one = read_roster(faulty, program, today)
+  other = read_roster(right, program, today)
   prove apprentice_rows(faulty) == apprentice_rows(right)
   prove class_rows(faulty) == class_rows(right)
   prove leave_rows(faulty) == leave_rows(right)
@@ -65,7 +62,7 @@ pub proof fn same_entries_give_same_records(
       other,
       read_timesheets(faulty, today).entries,
       read_timesheets(right, today).entries,
-      keys_of(categories),
+      keys_of(program.categories),
       key,
     )
   }
