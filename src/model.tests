@@ -3,7 +3,8 @@
 // given faulty ones with their corrections, and gets every file's rows in a random order.
 import random { Rng }
 import time { Date }
-import ./sheets { Sheet }
+import ./helpers { sheets_with }
+import ./sheets { Sheet, Sheets }
 import ./units { Usd }
 
 // Days count from December 1, 2027, so a run takes in a new year and a leap day. Hours are in
@@ -13,7 +14,10 @@ pub const last_day = 200
 const category_count = 3
 
 pub data Rung { rate: Int, work: Int, class: Int, months: Int }
-pub data World { rungs: List<Rung>, caps: List<Int>, people: List<Person> }
+pub data Scale { from: Int, rungs: List<Rung> }
+
+// Unless it `is_dated`, a world has one scale, whose date isn't written down.
+pub data World { is_dated: Bool, scales: List<Scale>, caps: List<Int>, people: List<Person> }
 
 // `work` and `classes` have an item for each day. A paycheck is its first day, last day and amount.
 pub data Person {
@@ -43,20 +47,48 @@ fn some_hours(edit rng: Rng, one_in: Int) -> Int {
   }
 }
 
-pub fn random_world(edit rng: Rng) -> World {
+pub fn random_world(edit rng: Rng, is_dated: Bool) -> World {
   caps = List.filled_by(category_count, _ => rng.below(120) * 100)
-  var rungs: List<Rung> = [Rung { rate: 1500 + rng.below(500), work: 0, class: 0, months: 0 }]
-  for at in 0..rng.below(5) {
-    below = rungs[at]
+  people = [random_person(edit rng, "Ana"), random_person(edit rng, "Bo")]
+  var scales: List<Scale> = [
+    Scale {
+      from: min(people[0].start, people[1].start) - rng.below(3) * 20,
+      rungs: random_rungs(edit rng, List.filled(1 + rng.below(5), 1500), caps),
+    },
+  ]
+
+  // New scales come seldom or every few days, and often on a start, today or tomorrow.
+  one_in = [3, 30, 150][rng.below(3)]
+  for from in scales[0].from + 1..last_day + 5 {
+    is_notable = from - last_day is 0 | 1 or people.any(person => person.start == from)
+    if not is_dated or rng.below(if is_notable { 3 } else { one_in }) > 0 { continue }
+    rates = scales[scales.size - 1].rungs.map(rung => rung.rate)
+    scales.push(Scale { from, rungs: random_rungs(edit rng, rates, caps) })
+  }
+
+  World { is_dated, scales, caps, people }
+}
+
+// A rung may pay no more than its `least` rate, or than the rung below.
+fn random_rungs(edit rng: Rng, least: [Int], caps: [Int]) -> List<Rung> {
+  rises = least.map(_ => if rng.below(3) == 0 { 0 } else { rng.below(300) })
+  var rungs: List<Rung> = [Rung { rate: least[0] + rises[0], work: 0, class: 0, months: 0 }]
+  for at in 1..least.size {
+    below = rungs[at - 1]
     rungs.push(Rung {
-      rate: below.rate + rng.below(300),
+      rate: max(below.rate, least[at]) + rises[at],
       work: min(below.work + rng.below(70) * 100, caps.sum()),
       class: below.class + rng.below(20) * 100,
       months: below.months + rng.below(3),
     })
   }
 
-  World { rungs, caps, people: [random_person(edit rng, "Ana"), random_person(edit rng, "Bo")] }
+  rungs
+}
+
+pub fn World.scale_on(self, day: Int) -> Scale {
+  @scales.filter(scale => scale.from <= day).max_by(scale => scale.from)
+    else panic("nobody starts before the first scale")
 }
 
 fn random_person(edit rng: Rng, name: Str) -> Person {
@@ -97,9 +129,12 @@ fn random_person(edit rng: Rng, name: Str) -> Person {
 
 pub fn rows_for(world: World, edit rng: Rng) -> List<(Sheet, Text)> {
   var fixed = List<(Sheet, Text)>(), records = List<(Sheet, Text)>()
-  for at, rung in world.rungs {
-    figures = [rung.rate, rung.work, rung.class].map(n => two_places(n)).join(",")
-    fixed.push((:wage_table, "{at + 1},{figures},{rung.months}"))
+  for scale in world.scales {
+    effective = if world.is_dated { ",{date(scale.from)}" } else { "" }
+    for at, rung in scale.rungs {
+      figures = [rung.rate, rung.work, rung.class].map(n => two_places(n)).join(",")
+      fixed.push((:wage_table, "{at + 1},{figures},{rung.months}{effective}"))
+    }
   }
 
   for at, cap in world.caps { records.push((:categories, "c{at},{two_places(cap)}")) }
@@ -111,6 +146,15 @@ pub fn rows_for(world: World, edit rng: Rng) -> List<(Sheet, Text)> {
 
   rng.shuffle(edit records)
   fixed + records
+}
+
+pub fn files_for(world: World, rows: [(Sheet, Text)]) -> Sheets {
+  var files = sheets_with(rows)
+  if world.is_dated {
+    files[:wage_table] = files[:wage_table].replace("months", "months,effective")
+  }
+
+  files
 }
 
 // Some entries begin wrong or missing, and some of those have a wrong correction too.
@@ -183,6 +227,7 @@ pub data Walk { reached: List<Int>, wages: List<Int>, totals: List<Totals> }
 pub fn model_walk(world: World, person: Person) -> Walk {
   var reached = List<Int>(), wages = List.filled(last_day + 1, 0), totals = List<Totals>()
   var room = copy world.caps, counted = 0, attended = 0, served = 0
+  required = world.scale_on(person.start).rungs
   for day in person.start..=last_day {
     for at, hours in person.work[day] {
       counts = min(hours, room[at])
@@ -192,14 +237,14 @@ pub fn model_walk(world: World, person: Person) -> Walk {
 
     attended += person.classes[day]
     totals.push(Totals { day, counted, attended, served })
-    while world.rungs.get(reached.size) is some(next)
+    while required.get(reached.size) is some(next)
         and counted >= next.work
         and attended >= next.class
         and served >= model_days_needed(person.start, next.months) {
       reached.push(day)
     }
 
-    wages[day] = person.work[day].sum() * world.rungs[reached.size - 1].rate
+    wages[day] = person.work[day].sum() * world.scale_on(day).rungs[reached.size - 1].rate
     if not person.leave.any(((from, to)) => from <= day <= (to else last_day)) { served += 1 }
   }
 

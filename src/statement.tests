@@ -1,6 +1,5 @@
 // Compares the whole report on one apprentice with the day-by-day model.
 import random
-import ./helpers { sheets_with }
 import ./model { Person, Totals, Walk, World, date, last_day, two_places }
 import ./read_program { read_program }
 import ./roster { read_roster }
@@ -12,7 +11,7 @@ fn first_date(walk: Walk, otherwise: Str, is_met: fn(Totals) -> Bool) -> Text {
 fn model_steps(world: World, person: Person, walk: Walk) -> List<Text> {
   now = walk.totals.last() else Totals { day: last_day, counted: 0, attended: 0, served: 0 }
   var lines: List<Text> = ["Step Rate From Work hours met Class hours met Months met"]
-  for at, rung in world.rungs {
+  for at, rung in world.scale_on(person.start).rungs {
     needed = model.model_days_needed(person.start, rung.months)
     days_left = if needed - now.served == 1 { "1 day" } else { "{needed - now.served} days" }
     cells = [
@@ -30,7 +29,8 @@ fn model_steps(world: World, person: Person, walk: Walk) -> List<Text> {
       first_date(walk, "{days_left} to go", by => by.served >= needed),
     ]
 
-    lines.push("{at + 1} {two_places(rung.rate)} {cells.join(" ")}")
+    rate = world.scale_on(walk.reached.get(at) else max(last_day, person.start)).rungs[at].rate
+    lines.push("{at + 1} {two_places(rate)} {cells.join(" ")}")
   }
 
   lines
@@ -124,9 +124,9 @@ test "corrected records give each the statement that the model gives for the tru
   seed: u64,
 ) {
   var rng = random.new(seed)
-  world = model.random_world(edit rng)
+  world = model.random_world(edit rng, is_dated: each(false, true))
   rows = model.rows_for(world, edit rng)
-  files = sheets_with(rows)
+  files = model.files_for(world, rows)
 
   today = date(last_day).day_number()
   table_of_wages = read_program(files)

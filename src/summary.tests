@@ -1,6 +1,5 @@
 // Compares the whole report on everyone with the day-by-day model.
 import random
-import ./helpers { sheets_with }
 import ./model {
   World, date, last_day, model_amounts, model_walk, plain_lines, random_world, rows_for, two_places,
 }
@@ -18,7 +17,9 @@ fn model_report(world: World) -> List<Text> {
   for person in world.people {
     walk = model_walk(world, person)
     for at, day in walk.reached {
-      steps.push("{person.name} {at + 1} {two_places(world.rungs[at].rate)} {date(day)}")
+      steps.push(
+        "{person.name} {at + 1} {two_places(world.scale_on(day).rungs[at].rate)} {date(day)}"
+      )
     }
 
     amounts = model_amounts(person, walk.wages)
@@ -31,8 +32,8 @@ fn model_report(world: World) -> List<Text> {
 
 test "corrected records give the report that the model gives for the true ones" (seed: u64) {
   var rng = random.new(seed)
-  world = random_world(edit rng)
-  files = sheets_with(rows_for(world, edit rng))
+  world = random_world(edit rng, is_dated: each(false, true))
+  files = model.files_for(world, rows_for(world, edit rng))
 
   today = date(last_day).day_number()
   table_of_wages = read_program(files)
