@@ -52,14 +52,16 @@ pub fn shifts(program: Program, apprentice: Apprentice, today: Day) -> List<Shif
   apprentice.work.map(entry => Shift {
     day: entry.day,
     hours: entry.hours,
-    rate: program.table_on(entry.day).steps[step_on(reached, entry.day)].rate,
+    rate: step_and_rate(program, reached, entry.day).1,
   })
 }
 
-// Returns the position of the step held. `reached` has the day on which each step was reached.
-pub fn step_on(reached: [Day?], day: Day) -> Size {
-  reached.find_last_where(first => first is some(since) and since <= day)
+// Returns the position of the step held on `day`, and its rate on that day. `reached` has the day
+// on which each step was reached.
+pub fn step_and_rate(program: Program, reached: [Day?], day: Day) -> (Size, Rate) {
+  step = reached.find_last_where(first => first is some(since) and since <= day)
     else panic("the first step is reached on the first day")
+  (step, program.table_on(day).steps[step].rate)
 }
 
 // Nobody works for less than the starting wage, and no leave, cap or new table takes a raise back.

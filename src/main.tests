@@ -806,3 +806,172 @@ test "a missing folder or a wrong date exits with 2" with scenarios {
     expect run_command("example --today 2026-02-30").exit_code == 2
   })
 }
+
+const four_tables = """
+  effective,step,rate,work_hours,class_hours,months
+  2025-06-01,1,20.00,0.00,0.00,0
+  2025-06-01,2,22.00,16.00,0.00,0
+  2025-06-01,3,25.00,40.00,6.00,4
+  2026-02-16,1,21.00,0.00,0.00,0
+  2026-02-16,2,23.50,24.00,3.00,0
+  2026-02-16,3,26.00,32.00,3.00,1
+  2026-03-16,1,21.00,0.00,0.00,0
+  2026-03-16,2,24.00,24.00,3.00,0
+  2026-03-16,3,26.50,32.00,3.00,1
+  2026-06-01,1,22.00,0.00,0.00,0
+  2026-06-01,2,25.00,30.00,6.00,1
+  2026-06-01,3,28.00,50.00,9.00,2
+
+  """
+
+const four_apprentices: List<(Sheet, Text)> = [
+  (:categories, "wiring,60.00"),
+  (:apprentices, "Ana,2026-01-05\nBen,2026-01-05\nCy,2026-02-16\nDi,2026-06-08"),
+  (:timesheets, "Ana,2026-01-05,wiring,8\nAna,2026-01-06,wiring,8\nAna,2026-02-15,wiring,8"),
+  (:timesheets, "Ana,2026-02-16,wiring,8\nAna,2026-03-16,wiring,8\nAna,2026-04-01,wiring,4"),
+  (:timesheets, "Ben,2026-01-07,wiring,8\nBen,2026-02-16,wiring,8"),
+  (:timesheets, "Cy,2026-02-16,wiring,8\nCy,2026-02-17,wiring,8\nCy,2026-03-18,wiring,8"),
+  (:classes, "Ana,2026-01-08,3.00\nCy,2026-03-02,3.00"),
+  (:leave, "Ana,2026-03-02,2026-03-06"),
+  (:pay, "Ana,2026-01-01,2026-01-31,336.00\nAna,2026-02-01,2026-02-28,352.00"),
+  (:pay, "Ana,2026-03-01,2026-03-31,176.00"),
+  (:pay, "Ben,2026-01-01,2026-01-31,160.00\nBen,2026-02-01,2026-02-28,176.00"),
+  (:pay, "Cy,2026-02-01,2026-02-28,336.00\nCy,2026-03-01,2026-03-31,168.00"),
+]
+
+fn run_dated(wage_table: Str, rows: [(Sheet, Text)], options: Str = "") -> CommandResult {
+  var files = sheets_with(rows)
+  files[:wage_table] = wage_table
+  for sheet, text in files { write_file("records/{sheet.file_name()}", text) }
+  run_command("records --today 2026-04-03{options}")
+}
+
+test "a statement names the table of its requirements, and lists each run at one rate"
+    with scenarios {
+  expected = """
+    Ana, started 2026-01-05, as of 2026-04-03
+    Requirements from the wage table of 2025-06-01
+
+    Step   Rate  From        Work hours met  Class hours met  Months met
+    1     20.00  2026-01-05  2026-01-05      2026-01-05       2026-01-05
+    2     22.00  2026-01-06  2026-01-06      2026-01-05       2026-01-05
+    3     26.50  not yet     2026-03-16      3.00 to go       37 days to go
+
+    Category  Worked    Cap  Counted
+    wiring     44.00  60.00    44.00
+
+    Leave from  To
+    2026-03-02  2026-03-06
+
+    Rate from   To          Step   Rate  Hours
+    2026-01-05  2026-01-05  1     20.00   8.00
+    2026-01-06  2026-02-15  2     22.00  16.00
+    2026-02-16  2026-03-15  2     23.50   8.00
+    2026-03-16  2026-04-03  2     24.00  12.00
+
+    Pay from    To          Hours  Earned    Paid  Difference
+    2026-01-01  2026-01-31  16.00  336.00  336.00        0.00
+    2026-02-01  2026-02-28  16.00  364.00  352.00       12.00
+    2026-03-01  2026-03-31   8.00  192.00  176.00       16.00
+
+    Earned            892.00
+    Wages paid        864.00
+    Back pay issued     0.00
+    Back pay owed      28.00
+    Awaiting payroll   96.00  for 4.00 hours since 2026-04-01
+
+    """
+
+  scenarios.run(main, autostart: false, () => {
+    expect run_dated(four_tables, four_apprentices, " --apprentice Ana")
+      == CommandResult { stdout: expected }
+  })
+}
+
+test "one who starts on a table's date has its requirements" with scenarios {
+  expected = """
+    Cy, started 2026-02-16, as of 2026-04-03
+    Requirements from the wage table of 2026-02-16
+
+    Step   Rate  From        Work hours met  Class hours met  Months met
+    1     21.00  2026-02-16  2026-02-16      2026-02-16       2026-02-16
+    2     24.00  2026-03-18  2026-03-18      2026-03-02       2026-02-16
+    3     26.50  not yet     8.00 to go      2026-03-02       2026-03-16
+
+    Category  Worked    Cap  Counted
+    wiring     24.00  60.00    24.00
+
+    Rate from   To          Step   Rate  Hours
+    2026-02-16  2026-03-17  1     21.00  16.00
+    2026-03-18  2026-04-03  2     24.00   8.00
+
+    Pay from    To          Hours  Earned    Paid  Difference
+    2026-02-01  2026-02-28  16.00  336.00  336.00        0.00
+    2026-03-01  2026-03-31   8.00  192.00  168.00       24.00
+
+    Earned           528.00
+    Wages paid       504.00
+    Back pay issued    0.00
+    Back pay owed     24.00
+
+    """
+
+  scenarios.run(main, autostart: false, () => {
+    expect run_dated(four_tables, four_apprentices, " --apprentice Cy")
+      == CommandResult { stdout: expected }
+  })
+}
+
+test "one who hasn't started has the table of their start, and no runs" with scenarios {
+  expected = """
+    Di, started 2026-06-08, as of 2026-04-03
+    Requirements from the wage table of 2026-06-01
+
+    Step   Rate  From     Work hours met  Class hours met  Months met
+    1     22.00  not yet  0.00 to go      0.00 to go       0 days to go
+    2     25.00  not yet  30.00 to go     6.00 to go       30 days to go
+    3     28.00  not yet  50.00 to go     9.00 to go       61 days to go
+
+    Category  Worked    Cap  Counted
+    wiring      0.00  60.00     0.00
+
+    Earned           0.00
+    Wages paid       0.00
+    Back pay issued  0.00
+    Back pay owed    0.00
+
+    """
+
+  scenarios.run(main, autostart: false, () => {
+    expect run_dated(four_tables, four_apprentices, " --apprentice Di")
+      == CommandResult { stdout: expected }
+  })
+}
+
+test "tables that don't fit each other or a start stop the report" with scenarios {
+  (right, wrong, complaint) = each(
+    (
+      "2025-06-01",
+      "2026-01-06",
+      "apprentices.csv, line 2: Ana starts before the first wage table, of 2026-01-06",
+    ),
+    (
+      "2026-03-16,2,24.00",
+      "2026-03-16,2,23.49",
+      "wage_table.csv, line 9: step 2 pays less than it did in the table before",
+    ),
+    (
+      "2026-06-01,3,28.00,50.00,9.00,2\n",
+      "",
+      "wage_table.csv, line 12: this table ends without step 3, which the first table has",
+    ),
+  )
+
+  scenarios.run(main, autostart: false, () => {
+    expect run_dated(
+      four_tables.replace(right, wrong),
+      four_apprentices,
+      each("", " --apprentice Cy"),
+    ) == refused(complaint)
+  })
+}

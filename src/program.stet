@@ -58,5 +58,7 @@ pub fn Program.table_on(self, day: Day) -> read WageTable {
   @tables[@tables.partition_point(wages => wages.has_begun(day)) - 1]
 }
 
+pub fn Program.is_dated(self) -> Bool { @tables[0].effective is not none }
+
 // Later tables may spell it in another case.
 pub fn Program.step_name(self, step: Size) -> Str { @tables[0].steps[step].name }

@@ -5,11 +5,17 @@ import ./earnings { rate_due }
 import ./pay { Balance, Ledger, Period, is_divided, spans }
 import ./program { Program, Step, in_force }
 import ./raises { Milestones, is_dated }
+import ./runs { Run, rate_runs }
 import ./units { Day }
 
 // `steps` has every step, whether it's been reached or not, with the apprentice's own requirements
 // and the rate to list for it.
-pub data Standing { steps: List<(Step, Milestones)>, ledger: Ledger, balance: Balance }
+pub data Standing {
+  steps: List<(Step, Milestones)>,
+  runs: List<Run>,
+  ledger: Ledger,
+  balance: Balance,
+}
 
 // The hundredths of an hour on the timesheet from `from` through `to`, whatever their category.
 pub spec fn hours_worked(apprentice: Apprentice, from: Int, to: Int) -> Int {
@@ -94,10 +100,11 @@ pub fn assess(program: Program, apprentice: Apprentice, today: Day) -> Standing 
     steps.push((Step { ..step, name: program.step_name(at), rate }, dates))
   }
 
+  runs = rate_runs(program, apprentice, steps.map(((_, dates)) => dates.reached()), today)
   shifts = earnings.shifts(program, apprentice, today)
   ledger = pay.ledger(shifts, apprentice.paychecks, apprentice.start, today)
   balance = pay.balance(ledger.periods, apprentice.back_pay)
-  Standing { steps, ledger, balance }
+  Standing { steps, runs, ledger, balance }
 }
 
 // Once what a report shows as owed has been issued, the next one shows nothing owed, and no new

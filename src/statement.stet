@@ -6,23 +6,31 @@ import ./months { days_in_months }
 import ./pay { Balance, Ledger }
 import ./program { Category, Program }
 import ./progress
+import ./runs { Run }
 import ./standing { Standing }
 import ./units { Day, date_text, figure }
 
 pub fn statement(program: Program, apprentice: Apprentice, today: Day) -> Text {
   assessed = standing.assess(program, apprentice, today)
-  name = printf.replace_control_chars(apprentice.name)
   sections = [
-    "{name}, started {date_text(apprentice.start)}, as of {date_text(today)}\n",
+    title(program, apprentice, today),
     steps_table(assessed, program.categories, apprentice, today),
     categories_table(program.categories, apprentice, today),
     leave_table(apprentice),
+    runs_table(assessed.runs, program),
     periods_table(assessed.ledger),
     back_pay_table(apprentice),
     balance_table(assessed.balance, assessed.ledger),
   ]
 
   sections.filter(section => not section.is_empty()).join("\n")
+}
+
+fn title(program: Program, apprentice: Apprentice, today: Day) -> Text {
+  name = printf.replace_control_chars(apprentice.name)
+  first_line = "{name}, started {date_text(apprentice.start)}, as of {date_text(today)}\n"
+  effective = program.table_on(apprentice.start).effective else return first_line
+  "{first_line}Requirements from the wage table of {date_text(effective)}\n"
 }
 
 // Each requirement shows the day that it was met, or how much of it is left.
@@ -83,6 +91,23 @@ fn leave_table(apprentice: Apprentice) -> Text {
   }
 
   format_table(rows, [])
+}
+
+fn runs_table(runs: [Run], program: Program) -> Text {
+  if runs.is_empty() or not program.is_dated() { return "" }
+
+  var rows: List<List<Text>> = [["Rate from", "To", "Step", "Rate", "Hours"]]
+  for run in runs {
+    rows.push([
+      date_text(run.from),
+      date_text(run.to),
+      program.step_name(run.step),
+      figure(run.rate),
+      figure(run.hours),
+    ])
+  }
+
+  format_table(rows, [:left, :left, :left, :right, :right])
 }
 
 // Days between paychecks are listed only if there was work in them.

@@ -64,6 +64,26 @@ fn hours_from(person: Person, from: Int, to: Int) -> Int {
   person.work[max(from, 0)..to + 1].sum(day => day.sum())
 }
 
+fn model_title(world: World, person: Person) -> List<Text> {
+  first_line = "{person.name} started {date(person.start)} as of {date(last_day)}"
+  if not world.is_dated { return [first_line] }
+  [first_line, "Requirements from the wage table of {date(world.scale_on(person.start).from)}"]
+}
+
+fn model_rates(world: World, person: Person, walk: Walk) -> List<Text> {
+  if not world.is_dated or person.start > last_day { return [] }
+
+  days = walk.totals.map(totals => {
+    step = walk.reached.count(day => day <= totals.day)
+    (totals.day, "{step} {two_places(world.scale_on(totals.day).rungs[step - 1].rate)}")
+  })
+
+  [Text("Rate from To Step Rate Hours")] + days.chunks_by(day => day.1).map(run => {
+    (from, to) = (run[0].0, run[run.size - 1].0)
+    "{date(from)} {date(to)} {run[0].1} {two_places(hours_from(person, from, to))}"
+  })
+}
+
 fn period_line(person: Person, walk: Walk, from: Int, to: Int, paid: Int?) -> Text {
   earned = (walk.wages[max(from, 0)..to + 1].sum() + 50) / 100
   cells = [
@@ -136,10 +156,11 @@ test "corrected records give each the statement that the model gives for the tru
   for person in world.people {
     walk = model.model_walk(world, person)
     sections: List<List<Text>> = [
-      ["{person.name} started {date(person.start)} as of {date(last_day)}"],
+      model_title(world, person),
       model_steps(world, person, walk),
       model_categories(world, person, category_names),
       model_leave(person, leave_rows),
+      model_rates(world, person, walk),
       model_periods(person, walk),
       model_back_pay(person),
       model_balance(person, walk),
