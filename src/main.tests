@@ -975,3 +975,100 @@ test "tables that don't fit each other or a start stop the report" with scenario
     ) == refused(complaint)
   })
 }
+
+test "the report on everyone lists the rate changes from new tables" with scenarios {
+  expected = """
+    Steps reached by 2026-04-03
+    Apprentice  Step   Rate  From
+    Ana         1     20.00  2026-01-05
+    Ana         2     22.00  2026-01-06
+    Ben         1     20.00  2026-01-05
+    Ben         2     23.50  2026-02-16
+    Cy          1     21.00  2026-02-16
+    Cy          2     24.00  2026-03-18
+
+    Rate changes from new wage tables
+    Apprentice  Step    Was    Now  From
+    Ana         2     22.00  23.50  2026-02-16
+    Ana         2     23.50  24.00  2026-03-16
+    Ben         2     23.50  24.00  2026-03-16
+
+    Back pay
+    Apprentice    Earned  Wages paid  Back pay issued   Owed  Overpaid  Awaiting payroll
+    Ana           892.00      864.00             0.00  28.00      0.00             96.00
+    Ben           348.00      336.00             0.00  12.00      0.00              0.00
+    Cy            528.00      504.00             0.00  24.00      0.00              0.00
+    Di              0.00        0.00             0.00   0.00      0.00              0.00
+    Total       1,768.00    1,704.00             0.00  64.00      0.00             96.00
+
+    """
+
+  scenarios.run(main, autostart: false, () => {
+    expect run_dated(four_tables, four_apprentices) == CommandResult { stdout: expected }
+  })
+}
+
+test "a pay period that spans two tables is rounded once, and today's table counts" with scenarios {
+  tables = """
+    step,rate,work_hours,class_hours,months,Effective
+    1,20.01,0.00,0.00,0,2026-01-05
+    2,22.00,16.00,0.00,0,2026-01-05
+    1,20.03,0.00,0.00,0,2026-02-16
+    2,23.50,16.00,0.00,0,2026-02-16
+    1,20.03,0.00,0.00,0,2026-04-03
+    2,24.00,16.00,0.00,0,2026-04-03
+
+    """
+
+  rows: List<(Sheet, Text)> = [
+    (:categories, "wiring,60.00"),
+    (:apprentices, "Ana,2026-01-05\nBen,2026-01-05"),
+    (:timesheets, "Ana,2026-02-13,wiring,0.50\nAna,2026-02-16,wiring,0.50"),
+    (:timesheets, "Ben,2026-01-07,wiring,8\nBen,2026-02-13,wiring,4\nBen,2026-02-17,wiring,8"),
+    (:corrections, "Ben,2026-02-13,wiring,8,2026-03-20"),
+    (:pay, "Ana,2026-02-01,2026-02-28,20.01"),
+    (:pay, "Ben,2026-01-01,2026-01-31,160.08\nBen,2026-02-01,2026-02-28,256.04"),
+    (:back_pay, "Ben,2026-03-13,12.00"),
+  ]
+
+  expected = """
+    Steps reached by 2026-04-03
+    Apprentice  Step   Rate  From
+    Ana         1     20.01  2026-01-05
+    Ben         1     20.01  2026-01-05
+    Ben         2     22.00  2026-02-13
+
+    Rate changes from new wage tables
+    Apprentice  Step    Was    Now  From
+    Ana         1     20.01  20.03  2026-02-16
+    Ben         2     22.00  23.50  2026-02-16
+    Ben         2     23.50  24.00  2026-04-03
+
+    Back pay
+    Apprentice  Earned  Wages paid  Back pay issued   Owed  Overpaid  Awaiting payroll
+    Ana          20.02       20.01             0.00   0.01      0.00              0.00
+    Ben         524.08      416.12            12.00  95.96      0.00              0.00
+    Total       544.10      436.13            12.00  95.97      0.00              0.00
+
+    """
+
+  scenarios.run(main, autostart: false, () => {
+    expect run_dated(tables, rows) == CommandResult { stdout: expected }
+  })
+}
+
+test "both reports spell a step as the first table does" with scenarios {
+  tables = """
+    effective,step,rate,work_hours,class_hours,months
+    2025-06-01,First,20,0,0,0
+    2026-01-01,FIRST,21,0,0,0
+    2026-02-01,first,22,0,0,0
+
+    """
+
+  rows: List<(Sheet, Text)> = [(:apprentices, "Ana,2026-01-05")]
+  scenarios.run(main, autostart: false, () => {
+    expect run_dated(tables, rows).stdout.count("First") == 2
+    expect run_dated(tables, rows, " --apprentice Ana").stdout.count("First") == 3
+  })
+}

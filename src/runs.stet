@@ -26,6 +26,21 @@ pub fn rate_runs(
   runs
 }
 
+pub data RateChange { step: Size, was: Rate, now: Rate, from: Day }
+
+// A run that has the same step as the one before it can only have begun with a new table.
+pub fn rate_changes(runs: [Run]) -> List<RateChange> {
+  var changes = List<RateChange>()
+  for at in 1..runs.size {
+    (before, run) = (runs[at - 1], runs[at])
+    if run.step == before.step {
+      changes.push(RateChange { step: run.step, was: before.rate, now: run.rate, from: run.from })
+    }
+  }
+
+  changes
+}
+
 fn total_hours(apprentice: Apprentice, from: Day, to: Day) -> Hours {
   var total: Hours = 0
   for entry in apprentice.work {

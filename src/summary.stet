@@ -1,14 +1,16 @@
-// The report on everyone: a table of raises, and a table of back pay.
+// The report on everyone: tables of raises, of rate changes and of back pay.
 import unicode
 import ./apprentice { Apprentice }
 import ./program { Program }
+import ./runs { rate_changes }
 import ./standing { Standing }
 import ./units { Day, Usd, date_text, figure }
 
 pub fn summary(program: Program, apprentices: [Apprentice], today: Day) -> Text {
   standings =
     apprentices.map(apprentice => (apprentice.name, standing.assess(program, apprentice, today)))
-  "Steps reached by {date_text(today)}\n{steps_table(standings)}\nBack pay\n{pay_table(standings)}"
+  changes = changes_section(standings, program)
+  "Steps reached by {date_text(today)}\n{steps_table(standings)}{changes}\nBack pay\n{pay_table(standings)}"
 }
 
 fn steps_table(standings: [(Text, Standing)]) -> Text {
@@ -22,6 +24,24 @@ fn steps_table(standings: [(Text, Standing)]) -> Text {
   }
 
   unicode.format_table(rows, [:left, :left, :right])
+}
+
+fn changes_section(standings: [(Text, Standing)], program: Program) -> Text {
+  var rows: List<List<Text>> = [["Apprentice", "Step", "Was", "Now", "From"]]
+  for (name, each_standing) in standings {
+    for change in rate_changes(each_standing.runs) {
+      rows.push([
+        name,
+        program.step_name(change.step),
+        figure(change.was),
+        figure(change.now),
+        date_text(change.from),
+      ])
+    }
+  }
+
+  if rows.size == 1 { return "" }
+  "\nRate changes from new wage tables\n{unicode.format_table(rows, [:left, :left, :right, :right])}"
 }
 
 // What's owed and what's overpaid have separate totals, since one apprentice's overpayment does

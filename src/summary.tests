@@ -1,10 +1,26 @@
 // Compares the whole report on everyone with the day-by-day model.
 import random
 import ./model {
-  World, date, last_day, model_amounts, model_walk, plain_lines, random_world, rows_for, two_places,
+  Person, Walk, World, date, last_day, model_amounts, model_walk, plain_lines, random_world,
+  rows_for, two_places,
 }
 import ./read_program { read_program }
 import ./roster { read_roster }
+
+fn model_changes(world: World, person: Person, walk: Walk) -> List<Text> {
+  var lines = List<Text>()
+  for scale in world.scales {
+    day = scale.from
+    if day < person.start or day > last_day or walk.reached.has(day) { continue }
+    step = walk.reached.count(since => since < day)
+    (was, now) = (world.scale_on(day - 1).rungs[step - 1].rate, scale.rungs[step - 1].rate)
+    if was != now {
+      lines.push("{person.name} {step} {two_places(was)} {two_places(now)} {date(day)}")
+    }
+  }
+
+  lines
+}
 
 fn model_report(world: World) -> List<Text> {
   var steps: List<Text> = ["Steps reached by {date(last_day)}", "Apprentice Step Rate From"]
@@ -13,7 +29,7 @@ fn model_report(world: World) -> List<Text> {
     "Back pay",
     "Apprentice Earned Wages paid Back pay issued Owed Overpaid Awaiting payroll",
   ]
-  var totals = List.filled(6, 0)
+  var changes = List<Text>(), totals = List.filled(6, 0)
   for person in world.people {
     walk = model_walk(world, person)
     for at, day in walk.reached {
@@ -22,12 +38,17 @@ fn model_report(world: World) -> List<Text> {
       )
     }
 
+    changes.append(model_changes(world, person, walk))
     amounts = model_amounts(person, walk.wages)
     for at, amount in amounts { totals[at] += amount }
     money.push("{person.name} {amounts.map(n => two_places(n)).join(" ")}")
   }
 
-  steps + money + ["Total {totals.map(n => two_places(n)).join(" ")}"]
+  if not changes.is_empty() {
+    steps.append(["", "Rate changes from new wage tables", "Apprentice Step Was Now From"])
+  }
+
+  steps + changes + money + ["Total {totals.map(n => two_places(n)).join(" ")}"]
 }
 
 test "corrected records give the report that the model gives for the true ones" (seed: u64) {
