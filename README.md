@@ -37,7 +37,7 @@ are written as 2026-01-05, and hours and money as plain numbers with up to two d
 
 | File | Columns | A row is |
 |-|-|-|
-| wage_table.csv | step, rate, work_hours, class_hours, months | a step, lowest first. Requirements are totals since the start, and the first step's are all 0 |
+| wage_table.csv | step, rate, work_hours, class_hours, months, and optionally effective | a step, lowest first. Requirements are totals since the start, and the first step's are all 0 |
 | categories.csv | category, cap | a kind of work, and the most hours of it that count over the whole apprenticeship |
 | apprentices.csv | apprentice, start | a name or an id, and the first day |
 | timesheets.csv | apprentice, date, category, hours | a day's work in one category |
@@ -90,12 +90,58 @@ and nothing once that's issued:
     echo 'Ben,2026-04-10,84.00' >> /tmp/records/back_pay.csv
     out/wagestep /tmp/records
 
+## When rates change
+Give wage_table.csv an `effective` column. Rows with the same date are one table, in force from that day
+until the day before the next. Date your first table no later than the earliest apprentice's start, and
+add each new one below the last, with every step, in the same order. A step can't pay less than it did
+before, but its requirements may go up or down. A table may be dated in the future, and one set of caps
+serves them all. Without the column, one table covers all dates.
+
+Here a table of February 16 is added after that month and the next were paid:
+
+    cp -R example /tmp/dated
+    cat > /tmp/dated/wage_table.csv <<END
+    effective,step,rate,work_hours,class_hours,months
+    2025-06-01,1,20.00,0,0,0
+    2025-06-01,2,22.00,40,6,1
+    2025-06-01,3,25.00,80,12,4
+    2026-02-16,1,21.00,0,0,0
+    2026-02-16,2,23.50,48,6,1
+    2026-02-16,3,26.00,88,12,4
+    END
+    out/wagestep /tmp/dated --today 2026-04-03
+
+Nobody's raise moves, Ana is owed 96.00 in place of 48.00, and the report has a section for payroll:
+
+```
+Rate changes from new wage tables
+Apprentice  Step    Was    Now  From
+Ana         2     22.00  23.50  2026-02-16
+Ben         2     22.00  23.50  2026-02-16
+Cy          1     20.00  21.00  2026-02-16
+```
+
+It leaves out a day on which a step is reached, since that's under "Steps reached", with that day's
+rate. With `--apprentice Ana`, the report names the table that her requirements come from, gives
+today's rate for the step that she hasn't reached, and lists her hours at each rate:
+
+```
+Rate from   To          Step   Rate  Hours
+2026-01-05  2026-02-09  1     20.00  48.00
+2026-02-10  2026-02-15  2     22.00   8.00
+2026-02-16  2026-04-03  2     23.50  36.00
+```
+
 ## How it counts
+- **Requirements follow the start.** An apprentice keeps those of the table in force on their start.
+- **Rates follow the calendar.** A day's hours earn the rate, in that day's table, of the highest step
+  reached by that day.
 - **Months.** Only whole months count. Six months from January 15 are met on July 15, and each
   calendar day of leave before then puts that off by a day. A month from January 31 is met on the last
   day of February.
 - **The day of a raise.** A day's hours count on that day, and all of it earns the new rate.
-- **Rounding.** Earnings are rounded once for each pay period, to the nearest cent. A half goes up.
+- **Rounding.** Earnings are rounded once for each pay period, even one that spans two tables, to the
+  nearest cent. A half goes up.
 - **Owed** is what was earned through the end of the apprentice's last pay period, less wages paid and
   back pay issued. If that's negative, it's shown as **Overpaid**, and never comes off anyone else's.
 - **Awaiting payroll** is what's been earned since the last pay period. If payroll missed that work,

@@ -2,7 +2,8 @@
 """Runs the built program, $PROGRAM, on four years of full-time records for many apprentices.
 
 An argument sets how many. Each has the same history, whose dates and amounts follow from the
-constants below, and payroll has paid them all the starting rate throughout.
+constants below, and payroll has paid them all the starting rate throughout. A second run has a new
+wage table every June, and wages that were paid correctly.
 """
 import os
 import subprocess
@@ -43,9 +44,14 @@ write("pay", "apprentice,from,to,amount",
       (f"{name},{monday},{monday + timedelta(days=6)},800" for monday in mondays for name in names))
 write("back_pay", "apprentice,date,amount", (f"{name},2025-01-01,1000" for name in names))
 
-report = subprocess.run([os.environ["PROGRAM"], ".", "--today", "2026-01-05"],
-                        check=True, capture_output=True, text=True).stdout
-lines = [line.split() for line in report.replace(",", "").splitlines()]
+
+def report():
+    text = subprocess.run([os.environ["PROGRAM"], ".", "--today", "2026-01-05"],
+                          check=True, capture_output=True, text=True).stdout
+    return [line.split() for line in text.replace(",", "").splitlines()]
+
+
+lines = report()
 
 # Each 1,000 hours are complete on a 125th workday, and the other requirements come sooner.
 raises = [workdays[125 * step - 1] for step in range(1, STEPS)]
@@ -56,3 +62,36 @@ assert lines[2:2 + COUNT * STEPS] == [
     [name, str(step + 1), f"{20 + 2 * step}.00", str(day)]
     for name in names for step, day in enumerate([START] + raises)]
 assert lines[-1] == ["Total"] + [f"{amount * COUNT}.00" for amount in amounts], lines[-1]
+
+# Rates rise by 3% every June. The later tables are easier, which is no help to those who've started.
+junes = [date(year, 6, 1) for year in range(2021, 2027)]
+
+
+def step_on(day):
+    return sum(day >= raised for raised in raises)
+
+
+def cents(step, day):
+    return round((2000 + 200 * step) * 1.03 ** sum(day >= june for june in junes[1:]))
+
+
+def money(amount):
+    return f"{amount // 100}.{amount % 100:02}"
+
+
+write("wage_table", "effective,step,rate,work_hours,class_hours,months",
+      (f"{june},{step + 1},{money(cents(step, june))},{(1000 - 100 * at) * step},{50 * step},{5 * step}"
+       for at, june in enumerate(junes) for step in range(STEPS)))
+wages = [sum(8 * cents(step_on(day), day) for day in workdays[5 * week:5 * week + 5])
+         for week in range(WEEKS)]
+write("pay", "apprentice,from,to,amount",
+      (f"{name},{monday},{monday + timedelta(days=6)},{money(paid)}"
+       for monday, paid in zip(mondays, wages) for name in names))
+write("back_pay", "apprentice,date,amount", [])
+
+lines = report()
+assert lines[5 + COUNT * STEPS:-4 - COUNT] == [
+    [name, str(step_on(june) + 1), money(cents(step_on(june), june - timedelta(days=1))),
+     money(cents(step_on(june), june)), str(june)]
+    for name in names for june in junes[1:-1]]
+assert lines[-1] == ["Total"] + [money(sum(wages) * COUNT)] * 2 + ["0.00"] * 4, lines[-1]

@@ -27,6 +27,21 @@ expect_exit 0 "$PROGRAM" records
 grep -qF "Steps reached by $before" out || expect_text out "Steps reached by $(date +%F)"
 expect_text out 'Ana         2     22.00  2026-02-10'
 
+# README.md's new table was settled late, so the difference on work already paid is owed.
+cp -R records dated
+cat > dated/wage_table.csv <<END
+effective,step,rate,work_hours,class_hours,months
+2025-06-01,1,20.00,0,0,0
+2025-06-01,2,22.00,40,6,1
+2025-06-01,3,25.00,80,12,4
+2026-02-16,1,21.00,0,0,0
+2026-02-16,2,23.50,48,6,1
+2026-02-16,3,26.00,88,12,4
+END
+expect_exit 0 "$PROGRAM" dated --today 2026-04-03
+expect_text out 'Ana         2     22.00  23.50  2026-02-16'
+expect_text out 'Ana         1,888.00    1,792.00             0.00   96.00'
+
 # A report that couldn't be written mustn't look like a success.
 if [ -w /dev/full ]; then
   expect_exit 3 sh -c '"$PROGRAM" records > /dev/full'
