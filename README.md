@@ -153,8 +153,10 @@ They end with each apprentice's dates and amounts, before those are printed. The
 and speak of the runs that reach an answer.
 
 **Proved, about the records:**
-- Every step and category is kept as it's listed. Every class, leave, paycheck and payment of back pay
-  goes once to the apprentice that it names and to nobody else, or it stops the report.
+- Every step and category is kept as it's listed, and each step is in the table of its own date. Nobody
+  who starts before the first table is accepted.
+- Every class, leave, paycheck and payment of back pay goes once to the apprentice that it names and to
+  nobody else, or it stops the report.
 - After corrections, a corrected entry is there once with its latest hours, or is gone if those are 0.
   No other entry with hours is lost or doubled, and each goes once to its own apprentice.
 - The corrected timesheet is refused exactly when it has an unlisted name, a date before the start or
@@ -168,12 +170,21 @@ and speak of the runs that reach an answer.
 
 **Proved, about the dates and amounts:**
 - A step is reached on the first day that its capped work hours, classroom hours and months are all
-  enough, and each of those three has the first day that it was met. Months are counted as "How it
-  counts" says, and each takes from 28 to 31 days of service.
+  enough by the table in force on the start, and each of those three has the first day that it was met.
+  Months are counted as "How it counts" says, and each takes from 28 to 31 days of service.
+- A step is listed at its rate on the day that it was reached, or else on today or the start, whichever
+  is later.
 - No day of leave counts as served or is taken off twice, and work in a category that's already full
   brings no raise closer.
-- Each timesheet entry is priced once and in full, at the best rate earned by its day. That rate is
-  never below the starting wage, and never falls.
+- Each timesheet entry is priced once and in full, at the rate of the highest step reached by its day,
+  in the table in force on that day. No other step reached pays more. That rate is never below the
+  day's starting wage, and never falls.
+- Adding a table that's dated after an apprentice's start never moves the day that they reach a step,
+  and never changes what they earned before its date.
+- The runs at one step and rate follow one another from the start through today. Each lasts as long as
+  its step and rate do, and has all the hours of its days.
+- A rate change is found for just those days after the start and through today on which the step held
+  is the day before's and its rate isn't, with that step and both rates.
 - Each paycheck is set against the work of its own dates. Periods never overlap, and every day from the
   start through today is in one period or awaits payroll. Each period's earnings are right to the
   nearest cent.
@@ -187,16 +198,19 @@ and speak of the runs that reach an answer.
   spellings count as the same name. One test puts unreadable cells in every column of every file.
   Others draw files with stray quotes, short rows or a missing line break, and check that no record is
   lost, or draw amounts and caps with thousands commas, and check that no digit is.
-- The refusals that aren't listed above, such as of a wage table out of order, repeated back pay or
-  leave that ends before the start, and that valid records are accepted, apart from the timesheet.
+- The refusals that aren't listed above, such as of a wage table that's out of order, lists other steps
+  or lowers a rate, repeated back pay or leave that ends before the start, and that valid records are
+  accepted, apart from the timesheet.
 - The command's options and exit codes, and handing the records that were read to the calculation.
-- Printing the reports. That includes the totals, what's "to go", the table of categories and the lines
-  under "To check".
+- Printing the reports. That includes the totals, what's "to go", the table of categories, the date of
+  the requirements' table, the order of the rate changes and the lines under "To check".
 
 Two tests give the program faulty, shuffled timesheets with their corrections, and compare the report
-on everyone, and each apprentice's own, with a day-by-day model of the true ones. Another draws
-corrections with wrong names and dates, and checks the whole report or refusal. A script runs four
-years of full-time records for 200 apprentices, which takes about a second.
+on everyone, and each apprentice's own, with a day-by-day model of the true ones, both with dated tables
+and without. Another draws corrections with wrong names and dates, and checks the whole report or
+refusal. A script runs four years of full-time records for 200 apprentices, with one table and then
+with a new one every June. Each run takes about a second.
 
 **Checked on every run:** that no sum overflows, and that the records handed to the calculation are in
-the range and order that it needs.
+the range and order that it needs. That includes the tables' dates rising, and no step paying less than
+the step below or than it did in the table before.

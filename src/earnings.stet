@@ -1,9 +1,9 @@
 // Gives each timesheet entry its rate. The step comes from the requirements in force on the
 // apprentice's start, and that step's rate from the table in force on the day of the work.
 import ./apprentice { Apprentice }
-import ./program { Program, in_force }
+import ./program { Program, in_force, no_step_pays_less_later }
 import ./progress
-import ./raises { qualifies }
+import ./raises { is_first_day, qualifies }
 import ./units { DailyHours, Day, Rate }
 
 // It has no category, since caps have no bearing on what's paid.
@@ -56,6 +56,37 @@ pub fn shifts(program: Program, apprentice: Apprentice, today: Day) -> List<Shif
   })
 }
 
+// Whether `reached` has the first day on which each step's requirements were met.
+pub spec fn are_first_days(
+  reached: [Day?],
+  program: Program,
+  apprentice: Apprentice,
+  today: Int,
+) -> Bool {
+  required = in_force(program, apprentice.start).steps
+  reached.size == required.size and every at, step in required {
+    is_first_day(
+      reached[at],
+      apprentice.start,
+      today,
+      day => qualifies(program.categories, step, apprentice, day),
+    )
+  }
+}
+
+// The last step that's been reached is the highest whose requirements are met.
+pub proof fn last_reached_is_held(
+  program: Program,
+  apprentice: Apprentice,
+  reached: [Day?],
+  today: Day,
+  day: Day,
+) {
+  require are_first_days(reached, program, apprentice, today), apprentice.start <= day <= today
+  claim reached.find_last_where(first => first is some(since) and since <= day) is some(step)
+    and step == step_held(program, apprentice, day)
+}
+
 // Returns the position of the step held on `day`, and its rate on that day. `reached` has the day
 // on which each step was reached.
 pub fn step_and_rate(program: Program, reached: [Day?], day: Day) -> (Size, Rate) {
@@ -81,4 +112,8 @@ pub proof fn a_rate_never_falls(program: Program, apprentice: Apprentice, early:
     apprentice,
     early,
   )
+  prove step_held(program, apprentice, early) <= step_held(program, apprentice, late)
+
+  // That step pays no less in the later table, where a higher step pays no less than it.
+  no_step_pays_less_later(program, step_held(program, apprentice, early), early, late)
 }

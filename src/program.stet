@@ -1,4 +1,6 @@
 // What the apprenticeship program sets for everyone: its wage tables, and its categories of work.
+part proofs/program
+
 import csv
 import ./units { Day, Months, Name, Rate, TotalHours }
 
@@ -55,6 +57,16 @@ pub fn Program.table_on(self, day: Day) -> read WageTable {
   require @tables[0].has_begun(day)
   claim result == in_force(self, day)
 
+  // No table is used before its date, or once a later one's date has come.
+  claim @tables.has(result) and (result.effective is not some(since) or since <= day)
+  claim every other in @tables {
+    if other.effective is some(since) and since <= day {
+      result.effective is some(latest) and since <= latest
+    }
+  }
+
+  // The search relies on the dates only rising.
+  proof tables_are_in_order(self)
   @tables[@tables.partition_point(wages => wages.has_begun(day)) - 1]
 }
 

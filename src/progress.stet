@@ -21,6 +21,11 @@ pub spec fn attended_by(classes: [Class], day: Int) -> Int {
   classes.sum(class => if class.day <= day { class.hours.units } else { 0 })
 }
 
+// The hundredths of an hour on the timesheet from `from` through `to`, whatever their category.
+pub spec fn hours_worked(apprentice: Apprentice, from: Int, to: Int) -> Int {
+  apprentice.work.sum(entry => if from <= entry.day <= to { entry.hours.units } else { 0 })
+}
+
 pub spec fn is_leave(leave: [Leave], day: Int) -> Bool {
   any period in leave {
     period.from <= day and (period.to is not some(to) or day <= to)

@@ -12,16 +12,28 @@ data DateCell is csv.Csv { effective: Date }
 data WageRow { effective: Day?, step: Step, place: Place }
 
 pub fn read_program(files: Sheets) -> Program {
-  // No row is skipped, changed or moved.
+  // No row is skipped, changed or moved, and each is in the table of its own date.
   claim if succeeds {
     result.tables.flat_map(wages => wages.steps)
         == sheets.rows<Step>(files, :wage_table).map(row => row.value)
       and result.categories == sheets.rows<Category>(files, :categories).map(row => row.value)
   }
 
+  claim if succeeds {
+    result.tables.flat_map(wages => wages.steps.map(_ => wages.effective))
+      == wage_rows(files).map(row => row.effective)
+  }
+
   categories = read_categories(files)
+  listed = wage_rows(files)
+  groups = listed.chunks_by(row => row.effective)
   var tables = List<WageTable>()
-  for rows in wage_rows(files).chunks_by(row => row.effective) {
+  for done, rows in groups {
+    invariant tables.flat_map(wages => wages.steps)
+      == groups[..done].flat_map(group => group).map(row => row.step)
+    invariant tables.flat_map(wages => wages.steps.map(_ => wages.effective))
+      == groups[..done].flat_map(group => group).map(row => row.effective)
+
     tables.push(read_table(rows, tables, categories))
   }
 
@@ -33,6 +45,21 @@ pub fn read_program(files: Sheets) -> Program {
 }
 
 fn wage_rows(files: Sheets) -> List<WageRow> {
+  claim if succeeds {
+    result.map(row => row.step) == sheets.rows<Step>(files, :wage_table).map(row => row.value)
+  }
+
+  claim if succeeds {
+    if sheets.has_column(files, :wage_table, "effective") {
+      every at, row in result {
+        sheets.rows<DateCell>(files, :wage_table).get(at) is some(cell)
+          and row.effective == time.epoch_day(cell.value.effective)
+      }
+    } else {
+      every row in result { row.effective is none }
+    }
+  }
+
   steps = sheets.rows<Step>(files, :wage_table)
   if not sheets.has_column(files, :wage_table, "effective") {
     return steps.map(row => WageRow { effective: none, step: row.value, place: row.place })
@@ -53,6 +80,10 @@ fn wage_rows(files: Sheets) -> List<WageRow> {
 
 // `rows` all have the same date, and follow those of the `earlier` tables.
 fn read_table(rows: [WageRow], earlier: [WageTable], categories: [Category]) -> WageTable {
+  claim if succeeds {
+    result.steps == rows.map(row => row.step) and result.effective == rows[0].effective
+  }
+
   var steps = List<Step>()
   for at, row in rows {
     complaint = departure(row.step, at, earlier) else objection(row.step, steps, categories)

@@ -4,8 +4,9 @@ import ./apprentice { Apprentice, BackPay }
 import ./earnings { rate_due }
 import ./pay { Balance, Ledger, Period, is_divided, spans }
 import ./program { Program, Step, in_force }
+import ./progress { hours_worked }
 import ./raises { Milestones, is_dated }
-import ./runs { Run, rate_runs }
+import ./runs { Run, are_runs, rate_runs }
 import ./units { Day }
 
 // `steps` has every step, whether it's been reached or not, with the apprentice's own requirements
@@ -17,12 +18,7 @@ pub data Standing {
   balance: Balance,
 }
 
-// The hundredths of an hour on the timesheet from `from` through `to`, whatever their category.
-pub spec fn hours_worked(apprentice: Apprentice, from: Int, to: Int) -> Int {
-  apprentice.work.sum(entry => if from <= entry.day <= to { entry.hours.units } else { 0 })
-}
-
-// What those hours earned, in hundredths of a cent.
+// What the hours from `from` through `to` earned, in hundredths of a cent.
 pub spec fn exact_wages(program: Program, apprentice: Apprentice, from: Int, to: Int) -> Int {
   apprentice.work.sum(entry => if from <= entry.day <= to {
     entry.hours.units * rate_due(program, apprentice, entry.day)
@@ -65,6 +61,20 @@ pub spec fn as_listed(program: Program, at: Int, start: Int, reached: Day?, toda
   }
 }
 
+pub spec fn are_listed(
+  steps: [(Step, Milestones)],
+  program: Program,
+  apprentice: Apprentice,
+  today: Int,
+) -> Bool {
+  required = in_force(program, apprentice.start).steps
+  steps.size == required.size and every at, step in required {
+    (listed, dates) = steps[at]
+    as_listed(program, at, apprentice.start, dates.reached(), today) == listed
+      and is_dated(dates, program.categories, step, apprentice, today)
+  }
+}
+
 // Whether every date and amount is the one that follows from the records.
 pub spec fn is_assessed(
   assessed: Standing,
@@ -72,13 +82,8 @@ pub spec fn is_assessed(
   apprentice: Apprentice,
   today: Int,
 ) -> Bool {
-  required = in_force(program, apprentice.start).steps
-  assessed.steps.size == required.size
-    and (every at, step in required {
-      (listed, dates) = assessed.steps[at]
-      as_listed(program, at, apprentice.start, dates.reached(), today) == listed
-        and is_dated(dates, program.categories, step, apprentice, today)
-    })
+  are_listed(assessed.steps, program, apprentice, today)
+    and are_runs(assessed.runs, program, apprentice, today)
     and is_divided(assessed.ledger, apprentice.paychecks, apprentice.start, today)
     and (every period in assessed.ledger.periods { is_priced(period, program, apprentice) })
     and (assessed.ledger.awaiting is not some(rest) or is_priced(rest, program, apprentice))
@@ -93,6 +98,17 @@ pub fn assess(program: Program, apprentice: Apprentice, today: Day) -> Standing 
       + (result.ledger.awaiting?.hours else 0).units
     == apprentice.work.sum(entry => entry.hours.units)
 
+  steps = list_steps(program, apprentice, today)
+  runs = rate_runs(program, apprentice, steps.map(((_, dates)) => dates.reached()), today)
+  shifts = earnings.shifts(program, apprentice, today)
+  ledger = pay.ledger(shifts, apprentice.paychecks, apprentice.start, today)
+  balance = pay.balance(ledger.periods, apprentice.back_pay)
+  Standing { steps, runs, ledger, balance }
+}
+
+fn list_steps(program: Program, apprentice: Apprentice, today: Day) -> List<(Step, Milestones)> {
+  claim are_listed(result, program, apprentice, today)
+
   var steps = List<(Step, Milestones)>()
   for at, step in program.table_on(apprentice.start).steps {
     dates = raises.milestones(program.categories, step, apprentice, today)
@@ -100,11 +116,7 @@ pub fn assess(program: Program, apprentice: Apprentice, today: Day) -> Standing 
     steps.push((Step { ..step, name: program.step_name(at), rate }, dates))
   }
 
-  runs = rate_runs(program, apprentice, steps.map(((_, dates)) => dates.reached()), today)
-  shifts = earnings.shifts(program, apprentice, today)
-  ledger = pay.ledger(shifts, apprentice.paychecks, apprentice.start, today)
-  balance = pay.balance(ledger.periods, apprentice.back_pay)
-  Standing { steps, runs, ledger, balance }
+  steps
 }
 
 // Once what a report shows as owed has been issued, the next one shows nothing owed, and no new

@@ -1,15 +1,16 @@
 // Proves that once a timesheet is corrected, every date and amount is what it would have been had
 // the timesheet always been right. None of this is built.
 import ../apprentice { Apprentice, have_same_records }
-import ../earnings { rate_due }
+import ../earnings { rate_due, step_held }
 import ../months { days_to_serve }
 import ../pay { spans }
 import ../program { Program, Step, in_force }
-import ../progress { attended_by, counted_by, served_before }
+import ../progress { attended_by, counted_by, hours_worked, served_before }
 import ../raises { Milestones, is_dated, is_first_day, qualifies }
 import ../roster { differ_only_in_work, read_roster }
+import ../runs { Run, are_runs }
 import ../sheets { Sheets }
-import ../standing { Standing, assess, cents_earned, hours_worked, is_assessed }
+import ../standing { Standing, assess, cents_earned, is_assessed }
 import ../timesheets { is_true_timesheet, read_corrections, read_entries, read_timesheets }
 import ../units { Day }
 
@@ -72,7 +73,7 @@ proof fn same_hours_count(program: Program, a: Apprentice, b: Apprentice, day: I
   claim counted_by(program.categories, a.work, day) == counted_by(program.categories, b.work, day)
 }
 
-proof fn same_dates(
+pub proof fn same_dates(
   program: Program,
   step: Step,
   a: Apprentice,
@@ -126,6 +127,7 @@ proof fn only_one_first_day(
 
 proof fn same_rate(program: Program, a: Apprentice, b: Apprentice, day: Int) {
   require have_same_records(a, b)
+  claim step_held(program, a, day) == step_held(program, b, day)
   claim rate_due(program, a, day) == rate_due(program, b, day)
 
   same_hours_count(program, a, b, day)
@@ -147,6 +149,53 @@ proof fn same_wages(program: Program, a: Apprentice, b: Apprentice, from: Int, t
   })
 }
 
+proof fn same_runs(
+  program: Program,
+  a: Apprentice,
+  b: Apprentice,
+  today: Day,
+  one: [Run],
+  other: [Run],
+) {
+  require have_same_records(a, b)
+  require are_runs(one, program, a, today), are_runs(other, program, b, today)
+  claim one == other
+
+  prove every day: Int {
+    step_held(program, a, day) == step_held(program, b, day)
+      and rate_due(program, a, day) == rate_due(program, b, day)
+  } by {
+    same_rate(program, a, b, day)
+  }
+
+  prove every from: Int, to: Int { hours_worked(a, from, to) == hours_worked(b, from, to) } by {
+    same_wages(program, a, b, from, to)
+  }
+
+  prove are_runs(other, program, a, today)
+
+  same_first_runs(program, a, today, one, other, min(one.size, other.size))
+}
+
+proof fn same_first_runs(
+  program: Program,
+  a: Apprentice,
+  today: Day,
+  one: [Run],
+  other: [Run],
+  count: Int,
+) {
+  require are_runs(one, program, a, today), are_runs(other, program, a, today)
+  require 0 <= count <= min(one.size, other.size)
+  claim every at in 0..count { one[at] == other[at] }
+
+  if count > 0 {
+    same_first_runs(program, a, today, one, other, count - 1)
+    prove one[count - 1].from == other[count - 1].from
+    prove one[count - 1].to == other[count - 1].to
+  }
+}
+
 proof fn one_standing(
   program: Program,
   a: Apprentice,
@@ -164,6 +213,7 @@ proof fn one_standing(
     same_dates(program, required[at], a, b, today, one.steps[at].1, other.steps[at].1)
   }
 
+  same_runs(program, a, b, today, one.runs, other.runs)
   prove every from: Int, to: Int {
     hours_worked(a, from, to) == hours_worked(b, from, to)
       and cents_earned(program, a, from, to) == cents_earned(program, b, from, to)

@@ -43,6 +43,7 @@ pub proof fn same_entries_give_same_records(
 
   one = read_roster(faulty, program, today)
   other = read_roster(right, program, today)
+  same_other_rows(faulty, right)
   prove apprentice_rows(faulty) == apprentice_rows(right)
   prove class_rows(faulty) == class_rows(right)
   prove leave_rows(faulty) == leave_rows(right)
@@ -72,6 +73,15 @@ pub proof fn same_entries_give_same_records(
   } by {
     same_paychecks(listed.paychecks, other.apprentices[key].paychecks)
   }
+}
+
+proof fn same_other_rows(one: Sheets, other: Sheets) {
+  require differ_only_in_work(one, other)
+  claim if apprentice_rows(one) returns rows { apprentice_rows(other) == rows }
+  claim if class_rows(one) returns rows { class_rows(other) == rows }
+  claim if leave_rows(one) returns rows { leave_rows(other) == rows }
+  claim if pay_rows(one) returns rows { pay_rows(other) == rows }
+  claim if back_pay_rows(one) returns rows { back_pay_rows(other) == rows }
 }
 
 proof fn same_start(one: Roster, other: Roster, rows: [Row<ApprenticeRow>], key: Text) {
