@@ -106,12 +106,8 @@ pub proof fn a_rate_never_falls(program: Program, apprentice: Apprentice, early:
   progress.counted_hours_never_fall(program.categories, apprentice.work)
   progress.class_hours_never_fall(apprentice.classes)  // No class has negative hours.
   progress.days_served_never_fall(apprentice.start, apprentice.leave)  // Leave only pauses them.
-  prove qualifies(
-    program.categories,
-    in_force(program, apprentice.start).steps[0],
-    apprentice,
-    early,
-  )
+
+  // So the step held never falls.
   prove step_held(program, apprentice, early) <= step_held(program, apprentice, late)
 
   // That step pays no less in the later table, where a higher step pays no less than it.

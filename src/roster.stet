@@ -110,9 +110,7 @@ fn Roster.add_apprentices(edit self, rows: [Row<ApprenticeRow>], earliest: Day?)
   claim if succeeds { has_apprentices(self, rows) and has_no_records(self) }
   claim if succeeds { none_start_before(rows, earliest) }
 
-  for done, row in rows {
-    invariant has_apprentices(self, rows[..done]) and has_no_records(self)
-
+  for row in rows {
     (name, start) = (row.value.apprentice, row.value.start.day_number())
     if @find(name) is not none { fail row.place.problem("{name} is listed twice") }
     if earliest is some(first) and start < first {

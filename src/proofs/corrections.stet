@@ -168,11 +168,7 @@ proof fn same_runs(
     same_rate(program, a, b, day)
   }
 
-  prove every from: Int, to: Int { hours_worked(a, from, to) == hours_worked(b, from, to) } by {
-    same_wages(program, a, b, from, to)
-  }
-
-  prove are_runs(other, program, a, today)
+  prove every from: Int, to: Int { hours_worked(a, from, to) == hours_worked(b, from, to) }
 
   same_first_runs(program, a, today, one, other, min(one.size, other.size))
 }

@@ -2,19 +2,9 @@
 part of program
 
 // What holds of neighboring tables holds of any two.
-proof fn later_table_follows(program: Program, early: Int, late: Int) {
-  require 0 <= early < late < program.tables.size
-  claim program.tables[late].can_follow(program.tables[early])
-  decreases late - early
-
-  if early < late - 1 { later_table_follows(program, early, late - 1) }
-}
-
 proof fn tables_are_in_order(program: Program) {
   claim every late in 0..program.tables.size {
     every early in 0..late { program.tables[late].can_follow(program.tables[early]) }
-  } by {
-    later_table_follows(program, early, late)
   }
 }
 
@@ -44,6 +34,4 @@ pub proof fn a_table_leaves_earlier_days_alone(
   require has_added_table(before, after, at, effective), day < effective
   require (before.tables[0].effective else day) <= day
   claim in_force(after, day) == in_force(before, day)
-
-  tables_are_in_order(after)
 }

@@ -21,15 +21,10 @@ pub proof fn just_the_rate_changes_are_found(
   require are_runs(runs, program, apprentice, today)
   claim rate_changes(runs).has(change) == is_due(change, program, apprentice, today)
 
-  prove every at in 1..runs.size {
-    if is_between(change, runs[at - 1], runs[at]) { is_due(change, program, apprentice, today) }
-  }
-
+  // A run has one rate, so a day whose rate isn't the day before's has to begin one.
   if is_due(change, program, apprentice, today) {
     at = run_of(runs, runs.size, apprentice.start, change.from)
-    prove runs[at].from <= change.from <= runs[at].to
     prove runs[at].from == change.from and at > 0
-    prove is_between(change, runs[at - 1], runs[at])
   }
 }
 

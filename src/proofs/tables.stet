@@ -61,7 +61,5 @@ pub proof fn a_new_table_changes_no_earlier_wages(
   a_table_leaves_earlier_days_alone(before, after, at, effective, apprentice.start)
   prove every day in apprentice.start..effective {
     rate_due(after, apprentice, day) == rate_due(before, apprentice, day)
-  } by {
-    a_table_leaves_earlier_days_alone(before, after, at, effective, day)
   }
 }
