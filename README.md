@@ -203,7 +203,7 @@ and speak of the runs that reach an answer.
   accepted, apart from the timesheet.
 - The command's options and exit codes, and handing the records that were read to the calculation.
 - Printing the reports. That includes the totals, what's "to go", the table of categories, the date of
-  the requirements' table, the order of the rate changes and the lines under "To check".
+  the requirements' table, the lines under "To check", and listing each rate change once and in order.
 
 Two tests give the program faulty, shuffled timesheets with their corrections, and compare the report
 on everyone, and each apprentice's own, with a day-by-day model of the true ones, both with dated tables

@@ -20,6 +20,10 @@ pub spec fn step_held(program: Program, apprentice: Apprentice, day: Int) -> Int
 
 // That step's rate in the day's table, in cents.
 pub spec fn rate_due(program: Program, apprentice: Apprentice, day: Int) -> Int {
+  claim every rate: Rate {
+    if is_rate_due(program, apprentice, day, rate) { result == rate.units }
+  }
+
   in_force(program, day).steps[step_held(program, apprentice, day)].rate.units
 }
 
