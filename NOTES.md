@@ -1,7 +1,11 @@
 # Notes
 
 ## Open questions about the spec
-None.
+- What does someone earn on a later step that pays less than their starting rate? The ticket gives the
+  starting rate on the first step, and then has them move up "like anyone else". Hired at 23.00, they'd
+  fall to 22.00 on step 2, against rule 12. So they keep 23.00 until a step or a table pays more. That
+  goes even for one who reaches step 2 on their first day, whose report would otherwise list 23.00 and
+  then 22.00. Is that wanted, or should such a starting rate be refused?
 
 ## Rules that must always hold
 1. I get each raise on the first day that I have its work hours, its classroom hours and its months,
@@ -9,7 +13,7 @@ None.
 2. My time on leave never counts toward my months served, and no day of it is taken off twice.
 3. My hours beyond a category's cap bring no raise closer.
 4. Every hour that I worked earns pay once, cap or no cap, at my step's rate in the table in force on
-   that day. My step is the highest that I had reached by then.
+   that day, or my starting rate if that's higher. My step is the highest that I had reached by then.
 5. Once my timesheet is corrected, my dates and amounts are what they'd be had it always been right.
 6. My back pay is what I earned less what I was paid, and back pay that was issued is never owed again.
 7. A record that can't be understood stops the report. It's never skipped or guessed at.
@@ -20,9 +24,11 @@ None.
 11. Adding a table that's dated after my start never moves the day that I reach a step, and never
     changes what I earned before its date.
 12. My rate never falls.
+13. My starting rate never moves the day that I reach a step.
+14. No hour of mine earns less than my step's rate in the table in force on that day.
 
 ## Other rules
-- There's no overtime, so every hour earns its step's rate. An overtime premium that's left in the pay
+- There's no overtime, so every hour earns its day's rate. An overtime premium that's left in the pay
   records looks like an overpayment, and can hide back pay.
 - Classroom hours count toward raises and earn nothing. A program that pays for them can also put them
   on the timesheet, in a category whose cap is 0.
@@ -34,10 +40,12 @@ None.
 - Every table lists just the first table's steps, in the same order, and no step pays less than it did
   in the table before. A table that stops short is refused at its last row. Reports spell a step as the
   first table does.
+- A starting rate is refused if it's below the first step's rate in the table in force on the start, even
+  if the apprentice hasn't started yet.
 - A listed step shows its rate on the day that it was reached. One that isn't reached yet shows today's
-  rate, or the rate on the start if that's later.
-- "Rate changes from new wage tables" has each day through today on which a table changes the rate of
-  the step held, even on leave. A day on which a step is reached has no row, and the start is such a day.
+  rate, or the rate on the start if that's later. Either shows the starting rate if that's higher.
+- "Rate changes from new wage tables" has each day through today on which a table changes the apprentice's
+  own rate, even on leave. A day on which a step is reached has no row, and the start is such a day.
 - With dated tables, one apprentice's report names the table of their requirements, and lists each run
   of days with the same step and rate. A table that leaves their rate alone doesn't end a run.
 - Headings may be in any order or case, and extra columns are ignored, but two columns with the same
