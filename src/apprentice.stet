@@ -1,5 +1,5 @@
 // One apprentice's records, after corrections. Only the paychecks have to be in order.
-import ./units { Amount, DailyHours, Day }
+import ./units { Amount, DailyHours, Day, Rate }
 
 // `category` is a position in the program's list of categories.
 pub data Work { day: Day, category: Size, hours: DailyHours }
@@ -18,6 +18,7 @@ pub data BackPay { day: Day, amount: Amount }
 pub data Apprentice {
   name: Text,
   start: Day,
+  starting_rate: Rate? = none,
   work: List<Work> = [],
   classes: List<Class> = [],
   leave: List<Leave> = [],
@@ -35,6 +36,7 @@ pub data Apprentice {
 pub spec fn have_same_records(a: Apprentice, b: Apprentice) -> Bool {
   is_permutation(a.work, b.work)
     and a.start == b.start
+    and a.starting_rate == b.starting_rate
     and a.classes == b.classes
     and a.leave == b.leave
     and a.paychecks == b.paychecks

@@ -1,5 +1,6 @@
 // Gives each timesheet entry its rate. The step comes from the requirements in force on the
-// apprentice's start, and that step's rate from the table in force on the day of the work.
+// apprentice's start, and that step's rate from the table in force on the day of the work. A
+// starting rate takes its place for as long as it's higher.
 import ./apprentice { Apprentice }
 import ./program { Program, in_force, no_step_pays_less_later }
 import ./progress
@@ -56,7 +57,7 @@ pub fn shifts(program: Program, apprentice: Apprentice, today: Day) -> List<Shif
   apprentice.work.map(entry => Shift {
     day: entry.day,
     hours: entry.hours,
-    rate: step_and_rate(program, reached, entry.day).1,
+    rate: step_and_rate(program, apprentice, reached, entry.day).1,
   })
 }
 
@@ -91,12 +92,24 @@ pub proof fn last_reached_is_held(
     and step == step_held(program, apprentice, day)
 }
 
-// Returns the position of the step held on `day`, and its rate on that day. `reached` has the day
-// on which each step was reached.
-pub fn step_and_rate(program: Program, reached: [Day?], day: Day) -> (Size, Rate) {
+// Returns the position of the step held on `day`, and the apprentice's rate on that day. `reached`
+// has the day on which each step was reached.
+pub fn step_and_rate(
+  program: Program,
+  apprentice: Apprentice,
+  reached: [Day?],
+  day: Day,
+) -> (Size, Rate) {
   step = reached.find_last_where(first => first is some(since) and since <= day)
     else panic("the first step is reached on the first day")
-  (step, program.table_on(day).steps[step].rate)
+  (step, own_rate(program, apprentice, step, day))
+}
+
+// What `step` pays this apprentice on `day`. A starting rate holds beyond the first step, or else
+// reaching a step that pays less would be a pay cut.
+pub fn own_rate(program: Program, apprentice: Apprentice, step: Size, day: Day) -> Rate {
+  scale = program.table_on(day).steps[step].rate
+  max(scale, apprentice.starting_rate else scale)
 }
 
 // Nobody works for less than the starting wage, and no leave, cap or new table takes a raise back.

@@ -49,9 +49,10 @@ test "hours beyond a cap are paid in full" {
 }
 
 // Returns the rates of four days in a row, of 4 hours each.
-fn rates_from(start: Day, tables: [WageTable]) -> List<Rate> {
+fn rates_from(start: Day, tables: [WageTable], starting_rate: Rate? = none) -> List<Rate> {
   work = List.filled_by(4, at => Work { day: start + at, category: 0, hours: 4 })
-  shifts(program_with(tables), Apprentice { name: "Ana", start, work }, 9).map(shift => shift.rate)
+  ana = Apprentice { name: "Ana", start, starting_rate, work }
+  shifts(program_with(tables), ana, 9).map(shift => shift.rate)
 }
 
 test "a table's rates hold from its own day until the day before the next" {
@@ -64,4 +65,22 @@ test "requirements follow the start, whether later ones are harder or easier" {
   expect rates_from(1, [first, wage_table(2, [21, 23], each(4, 20))]) == [20, 21, 23, 23]
   expect rates_from(2, [first, wage_table(2, [21, 23], 8)]) == [21, 23, 23, 23]
   expect rates_from(2, [first, wage_table(2, [21, 23], 16)]) == [21, 21, 21, 23]
+}
+
+test "a starting rate holds until the first raise, which comes on the usual day" {
+  tables = [wage_table(none, [20, 22], 12)]
+  expect rates_from(1, tables) == [20, 20, 22, 22]
+  expect rates_from(1, tables, starting_rate: 21) == [21, 21, 22, 22]
+}
+
+test "a new table's first step takes over once it's above the starting rate" {
+  tables = [wage_table(1, [20], 0), wage_table(2, [21], 0), wage_table(4, [22], 0)]
+  expect rates_from(1, tables, starting_rate: 21.50) == [21.50, 21.50, 21.50, 22]
+}
+
+test "reaching a step that pays less than the starting rate is no pay cut" {
+  tables = [wage_table(none, [20, 22, 25], 8)]
+  expect rates_from(1, tables) == [20, 22, 22, 25]
+  expect rates_from(1, tables, starting_rate: 23) == [23, 23, 23, 25]
+  expect rates_from(1, tables, starting_rate: 26) == [26, 26, 26, 26]
 }

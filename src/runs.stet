@@ -62,8 +62,11 @@ pub fn rate_runs(
 
     proof earnings.last_reached_is_held(program, apprentice, reached, today, to)
     proof earnings.last_reached_is_held(program, apprentice, reached, today, min(to + 1, today))
-    (step, rate) = step_and_rate(program, reached, to)
-    if to < today and step_and_rate(program, reached, to + 1) == (step, rate) { continue }
+    (step, rate) = step_and_rate(program, apprentice, reached, to)
+    if to < today and step_and_rate(program, apprentice, reached, to + 1) == (step, rate) {
+      continue
+    }
+
     runs.push(Run { from, to, step, rate, hours: total_hours(apprentice, from, to) })
     from = to + 1
   }

@@ -112,7 +112,8 @@ fn list_steps(program: Program, apprentice: Apprentice, today: Day) -> List<(Ste
   var steps = List<(Step, Milestones)>()
   for at, step in program.table_on(apprentice.start).steps {
     dates = raises.milestones(program.categories, step, apprentice, today)
-    rate = program.table_on(dates.reached() else max(today, apprentice.start)).steps[at].rate
+    priced_on = dates.reached() else max(today, apprentice.start)
+    rate = earnings.own_rate(program, apprentice, at, priced_on)
     steps.push((Step { ..step, name: program.step_name(at), rate }, dates))
   }
 
