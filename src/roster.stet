@@ -8,18 +8,21 @@ import ./apprentice { Apprentice, BackPay, Class, Leave, Paycheck, Work, have_sa
 import ./program { Category, Program }
 import ./sheets { Place, Problem, Row, Sheet, Sheets }
 import ./timesheets { Correction, Entry, Slot, Timesheets, cells_of, read_timesheets }
-import ./units { Amount, DailyHours, Day, Hours, Name, date_text }
+import ./units { Amount, DailyHours, Day, Hours, Name, Rate, date_text, figure }
 
 // The apprentices are keyed by `unicode.name_key`, and are in the order of apprentices.csv.
 pub type Roster { pub readonly apprentices: Map<Text, Apprentice>, today: Day }
 
-data ApprenticeRow is csv.Csv { apprentice: Name, start: Date }
+data ApprenticeRow is csv.Csv { apprentice: Name, start: Date, starting_rate: Rate? }
 data ClassRow is csv.Csv { apprentice: Name, date: Date, hours: DailyHours }
 data LeaveRow is csv.Csv { apprentice: Name, from: Date, to: Date? }
 data PayRow is csv.Csv { apprentice: Name, from: Date, to: Date, amount: Amount }
 data BackPayRow is csv.Csv { apprentice: Name, date: Date, amount: Amount }
 
-fn apprentice_rows(files: Sheets) -> List<Row<ApprenticeRow>> { sheets.rows(files, :apprentices) }
+fn apprentice_rows(files: Sheets) -> List<Row<ApprenticeRow>> {
+  sheets.rows(files, :apprentices, optional: ["starting_rate"])
+}
+
 fn class_rows(files: Sheets) -> List<Row<ClassRow>> { sheets.rows(files, :classes) }
 fn leave_rows(files: Sheets) -> List<Row<LeaveRow>> { sheets.rows(files, :leave) }
 fn back_pay_rows(files: Sheets) -> List<Row<BackPayRow>> { sheets.rows(files, :back_pay) }
@@ -64,7 +67,7 @@ pub fn read_roster(files: Sheets, program: Program, today: Day) -> Roster {
   }
 
   var roster = Roster { apprentices: Map(), today }
-  roster.add_apprentices(apprentice_rows(files), program.tables[0].effective)
+  roster.add_apprentices(apprentice_rows(files), program)
   roster.add_timesheets(read_timesheets(files, today), keys_of(program.categories))
   roster.add_other_records(files)
   roster
@@ -103,21 +106,27 @@ fn day_so_far(date: Date, apprentice: Apprentice, today: Day, place: Place) -> D
   day
 }
 
-// `earliest` is the date of the first wage table, if it has one.
-fn Roster.add_apprentices(edit self, rows: [Row<ApprenticeRow>], earliest: Day?) {
+fn Roster.add_apprentices(edit self, rows: [Row<ApprenticeRow>], program: Program) {
   require @apprentices.is_empty()
   claim @today == old @today
   claim if succeeds { has_apprentices(self, rows) and has_no_records(self) }
-  claim if succeeds { none_start_before(rows, earliest) }
+  claim if succeeds { none_start_before(rows, program.tables[0].effective) }
 
   for row in rows {
     (name, start) = (row.value.apprentice, row.value.start.day_number())
     if @find(name) is not none { fail row.place.problem("{name} is listed twice") }
-    if earliest is some(first) and start < first {
+    if program.tables[0].effective is some(first) and start < first {
       fail row.place.problem("{name} starts before the first wage table, of {date_text(first)}")
     }
 
-    @apprentices[unicode.name_key(name)] = Apprentice { name, start }
+    (starting_rate, scale) = (row.value.starting_rate, program.table_on(start).steps[0].rate)
+    if starting_rate is some(rate) and rate < scale {
+      fail row.place.problem(
+        "starting_rate: {figure(rate)} is below {figure(scale)}, the first step's rate on {name}'s start"
+      )
+    }
+
+    @apprentices[unicode.name_key(name)] = Apprentice { name, start, starting_rate }
   }
 }
 

@@ -113,3 +113,78 @@ test "an apprentice may start on the day of the first wage table, but not before
   expect refusal(:apprentices, "Bo,2026-01-04")
     == "apprentices.csv, line 3: Bo starts before the first wage table, of 2026-01-05"
 }
+
+// Reads Ana's starting rate. The first step pays 20.00, then 21.00 from February 2, and 22.00 from
+// September, which is after today.
+fn starting_rate_of(start: Str, cell: Str) -> Rate? {
+  var files = sheets_with([])
+  files[:apprentices] = "apprentice, Starting_Rate ,start\nBo,,2026-01-05\nAna,{cell},{start}"
+  files[:wage_table] = """
+    effective,step,rate,work_hours,class_hours,months
+    2026-01-05,1,20,0,0,0
+    2026-02-02,1,21,0,0,0
+    2026-09-01,1,22,0,0,0
+    """
+
+  roster = read_roster(files, read_program(files), day("2026-06-30"))
+  ana = roster.find("Ana") else panic("Ana is listed")
+  ana.starting_rate
+}
+
+test "a blank starting rate is none" {
+  expect starting_rate_of("2026-01-05", each("", " ", `""`)) is none
+}
+
+test "a starting rate may equal the first step's rate on the start, but not be below it" {
+  (start, scale, less) = each(
+    ("2026-01-05", "20.00", "0.00"),
+    ("2026-02-01", "20.00", "19.99"),
+    ("2026-02-02", "21.00", "20.99"),
+    ("2026-09-01", "22.00", "21.99"),
+  )
+
+  expect starting_rate_of(start, scale).map(rate => figure(rate)) == Text(scale)
+  expect starting_rate_of(start, less) fails Problem {
+    place: Place { sheet: :apprentices, line: 3 },
+    ..,
+  }
+}
+
+// Returns what's wrong with `cell` as a rate in the wage table.
+fn fault_as_rate(cell: Str) -> Text? {
+  _ = read_program(sheets_with([(:wage_table, "1,{cell},0,0,0")])) catch problem {
+    return problem.message
+  }
+
+  none
+}
+
+fn fault_as_starting_rate(cell: Str) -> Text? {
+  _ = starting_rate_of("2026-01-05", cell) catch problem { return "{problem}" }
+  none
+}
+
+test "a starting rate is read just as a rate in the wage table is" {
+  for cell in ["22", " 22.5 ", "+22.50", "1000000"] {
+    expect fault_as_rate(cell) is none and fault_as_starting_rate(cell) is none
+  }
+
+  for cell in [
+    "twenty",
+    "n/a",
+    "none",
+    "null",
+    "-",
+    "22.125",
+    `"22,5"`,
+    "3e1",
+    "$22",
+    "#REF!",
+    "-22",
+    "1000000.01",
+    "99999999999999999999",
+  ] {
+    fault = fault_as_rate(cell) else panic("that isn't a rate")
+    expect fault_as_starting_rate(cell) == "apprentices.csv, line 3: starting_{fault}"
+  }
+}

@@ -30,9 +30,14 @@ pub Problem is Shown {
 pub fn Place.problem(self, take message: Text) -> Problem { Problem { place: self, message } }
 
 // Headings may be in any order or case, and other columns are ignored, as are rows of empty cells.
-pub fn rows<T: csv.Csv + Owned>(sheets: Sheets, sheet: Sheet) -> List<Row<T>> {
+// Each of T's columns has to be there, unless it's `optional`.
+pub fn rows<T: csv.Csv + Owned>(
+  sheets: Sheets,
+  sheet: Sheet,
+  optional: [Str] = [],
+) -> List<Row<T>> {
   text = sheets.get(sheet) else panic("every sheet is loaded")
-  parse<T>(text, sheet) catch e {
+  parse<T>(text, sheet, optional) catch e {
     match e {
       csv.ParseError(bad) => fail Place { sheet, line: bad.line }.problem("{bad.kind.message()}")
       csv.RecordError(bad) =>
@@ -55,7 +60,7 @@ fn read_headings(text: Str) -> csv.Reader {
   reader
 }
 
-fn parse<T: csv.Csv + Owned>(text: Str, sheet: Sheet) -> List<Row<T>> {
+fn parse<T: csv.Csv + Owned>(text: Str, sheet: Sheet, optional: [Str]) -> List<Row<T>> {
   // A row is one line. Otherwise two stray quotes, such as ditto marks, would make one cell of the
   // rows between them.
   if text.lines().find_where(line => breaks_inside_a_cell(line)) is some(at) {
@@ -69,7 +74,7 @@ fn parse<T: csv.Csv + Owned>(text: Str, sheet: Sheet) -> List<Row<T>> {
   // This can't wait for the first row. A file with one record and no headings would look empty.
   columns = csv.column_names<T>()
   for column in columns {
-    if not reader.names.has(column) {
+    if not reader.names.has(column) and not optional.has(column) {
       fail Place { sheet, line: 1 }.problem("there's no column named {column}")
     }
   }
@@ -88,7 +93,7 @@ fn parse<T: csv.Csv + Owned>(text: Str, sheet: Sheet) -> List<Row<T>> {
       }
     }
 
-    value = reader.decode<T>(csv.RecordOptions { trim_cells: true })
+    value = reader.decode<T>(csv.RecordOptions { allow_missing: optional, trim_cells: true })
     parsed.push(Row { value, place })
   }
 
