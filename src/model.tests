@@ -23,6 +23,7 @@ pub data World { is_dated: Bool, scales: List<Scale>, caps: List<Int>, people: L
 pub data Person {
   name: Text,
   start: Int,
+  starting_rate: Int? = none,
   work: List<List<Int>>,
   classes: List<Int>,
   leave: List<(Int, Int?)>,
@@ -49,7 +50,7 @@ fn some_hours(edit rng: Rng, one_in: Int) -> Int {
 
 pub fn random_world(edit rng: Rng, is_dated: Bool) -> World {
   caps = List.filled_by(category_count, _ => rng.below(120) * 100)
-  people = [random_person(edit rng, "Ana"), random_person(edit rng, "Bo")]
+  var people = [random_person(edit rng, "Ana"), random_person(edit rng, "Bo")]
   var scales: List<Scale> = [
     Scale {
       from: min(people[0].start, people[1].start) - rng.below(3) * 20,
@@ -66,7 +67,22 @@ pub fn random_world(edit rng: Rng, is_dated: Bool) -> World {
     scales.push(Scale { from, rungs: random_rungs(edit rng, rates, caps) })
   }
 
+  for edit person in people {
+    if rng.below(2) == 0 {
+      person.starting_rate = random_starting_rate(edit rng, scales, person.start)
+    }
+  }
+
   World { is_dated, scales, caps, people }
+}
+
+// It's at or near some rung's rate, most often a first rung's, and never below scale on `start`.
+fn random_starting_rate(edit rng: Rng, scales: [Scale], start: Int) -> Int {
+  at_start = scales.last_where(scale => scale.from <= start)
+    else panic("nobody starts before the first scale")
+  rungs = scales[rng.below(scales.size)].rungs
+  near = rungs[if rng.below(2) == 0 { 0 } else { rng.below(rungs.size) }].rate
+  max(near + [0, 0, -1, 1, 150][rng.below(5)], at_start.rungs[0].rate)
 }
 
 // A rung may pay no more than its `least` rate, or than the rung below.
@@ -89,6 +105,18 @@ fn random_rungs(edit rng: Rng, least: [Int], caps: [Int]) -> List<Rung> {
 pub fn World.scale_on(self, day: Int) -> Scale {
   @scales.filter(scale => scale.from <= day).max_by(scale => scale.from)
     else panic("nobody starts before the first scale")
+}
+
+// The first rung pays the better of its own rate and the starting rate. Each later one pays its
+// own, unless that would be a cut from the rung below.
+pub fn World.rate_on(self, day: Int, person: Person, rung: Int) -> Int {
+  listed = @scale_on(day).rungs[rung].rate
+  max(listed, if rung == 0 { person.starting_rate else 0 } else { @rate_on(day, person, rung - 1) })
+}
+
+// If nobody has one, there's no such column.
+fn World.has_starting_rates(self) -> Bool {
+  @people.any(person => person.starting_rate is not none)
 }
 
 fn random_person(edit rng: Rng, name: Str) -> Person {
@@ -139,7 +167,9 @@ pub fn rows_for(world: World, edit rng: Rng) -> List<(Sheet, Text)> {
 
   for at, cap in world.caps { records.push((:categories, "c{at},{two_places(cap)}")) }
   for person in world.people {
-    fixed.push((:apprentices, "{person.name},{date(person.start)}"))
+    cell = person.starting_rate.map(cents => two_places(cents)) else ""
+    starting_rate = if world.has_starting_rates() { ",{cell}" } else { "" }
+    fixed.push((:apprentices, "{person.name},{date(person.start)}{starting_rate}"))
     records.append(timesheet_rows(person, edit rng))
     records.append(other_rows(person))
   }
@@ -152,6 +182,10 @@ pub fn files_for(world: World, rows: [(Sheet, Text)]) -> Sheets {
   var files = sheets_with(rows)
   if world.is_dated {
     files[:wage_table] = files[:wage_table].replace("months", "months,effective")
+  }
+
+  if world.has_starting_rates() {
+    files[:apprentices] = files[:apprentices].replace("start", "start,starting_rate")
   }
 
   files
@@ -244,7 +278,7 @@ pub fn model_walk(world: World, person: Person) -> Walk {
       reached.push(day)
     }
 
-    wages[day] = person.work[day].sum() * world.scale_on(day).rungs[reached.size - 1].rate
+    wages[day] = person.work[day].sum() * world.rate_on(day, person, reached.size - 1)
     if not person.leave.any(((from, to)) => from <= day <= (to else last_day)) { served += 1 }
   }
 

@@ -29,7 +29,7 @@ fn model_steps(world: World, person: Person, walk: Walk) -> List<Text> {
       first_date(walk, "{days_left} to go", by => by.served >= needed),
     ]
 
-    rate = world.scale_on(walk.reached.get(at) else max(last_day, person.start)).rungs[at].rate
+    rate = world.rate_on(walk.reached.get(at) else max(last_day, person.start), person, at)
     lines.push("{at + 1} {two_places(rate)} {cells.join(" ")}")
   }
 
@@ -75,7 +75,7 @@ fn model_rates(world: World, person: Person, walk: Walk) -> List<Text> {
 
   days = walk.totals.map(totals => {
     step = walk.reached.count(day => day <= totals.day)
-    (totals.day, "{step} {two_places(world.scale_on(totals.day).rungs[step - 1].rate)}")
+    (totals.day, "{step} {two_places(world.rate_on(totals.day, person, step - 1))}")
   })
 
   [Text("Rate from To Step Rate Hours")] + days.chunks_by(day => day.1).map(run => {

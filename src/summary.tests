@@ -13,7 +13,7 @@ fn model_changes(world: World, person: Person, walk: Walk) -> List<Text> {
     day = scale.from
     if day < person.start or day > last_day or walk.reached.has(day) { continue }
     step = walk.reached.count(since => since < day)
-    (was, now) = (world.scale_on(day - 1).rungs[step - 1].rate, scale.rungs[step - 1].rate)
+    (was, now) = (world.rate_on(day - 1, person, step - 1), world.rate_on(day, person, step - 1))
     if was != now {
       lines.push("{person.name} {step} {two_places(was)} {two_places(now)} {date(day)}")
     }
@@ -33,9 +33,7 @@ fn model_report(world: World) -> List<Text> {
   for person in world.people {
     walk = model_walk(world, person)
     for at, day in walk.reached {
-      steps.push(
-        "{person.name} {at + 1} {two_places(world.scale_on(day).rungs[at].rate)} {date(day)}"
-      )
+      steps.push("{person.name} {at + 1} {two_places(world.rate_on(day, person, at))} {date(day)}")
     }
 
     changes.append(model_changes(world, person, walk))
