@@ -39,7 +39,7 @@ are written as 2026-01-05, and hours and money as plain numbers with up to two d
 |-|-|-|
 | wage_table.csv | step, rate, work_hours, class_hours, months, and optionally effective | a step, lowest first. Requirements are totals since the start, and the first step's are all 0 |
 | categories.csv | category, cap | a kind of work, and the most hours of it that count over the whole apprenticeship |
-| apprentices.csv | apprentice, start | a name or an id, and the first day |
+| apprentices.csv | apprentice, start, and optionally starting_rate | a name or an id, the first day, and the hourly wage of someone hired above scale |
 | timesheets.csv | apprentice, date, category, hours | a day's work in one category |
 | corrections.csv | apprentice, date, category, hours, corrected_on | what those hours should have been |
 | classes.csv | apprentice, date, hours | a day's classroom hours |
@@ -132,10 +132,39 @@ Rate from   To          Step   Rate  Hours
 2026-02-16  2026-04-03  2     23.50  36.00
 ```
 
+**A table that's added late can move raises.** If it's dated on or before someone's start, it can become
+their table of requirements, and their raises are then worked out from it. One that's dated after their
+start never moves them.
+
+## Hired above scale
+Give apprentices.csv a `starting_rate` column, and leave it blank for those who start at the first step's
+rate. A day's hours earn the starting rate, or the step's rate in that day's table if that's higher. Steps
+are reached on the same days as without it, and both reports show the apprentice's own rates.
+
+Here Cy was hired at 22.00, so the 32.00 is no longer an overpayment:
+
+    cp -R example /tmp/hired
+    cat > /tmp/hired/apprentices.csv <<END
+    apprentice,start,starting_rate
+    Ana,2026-01-05,
+    Ben,2026-01-05,
+    Cy,2026-02-02,22.00
+    END
+    out/wagestep /tmp/hired --today 2026-04-03
+
+If a new table lifts the first step from 20.00 to 21.00, someone who started at 20.50 has a rate change
+to 21.00, and someone who started at 21.00 has none.
+
+**Reaching a step is never a pay cut.** Someone hired at 23.00 keeps that on a second step that pays
+22.00, until a later step or a new table pays more.
+
+A starting rate is written like a rate in the wage table. It's refused if it's below the first step's
+rate in the table in force on the apprentice's start. If a late table puts it below that, blank it.
+
 ## How it counts
 - **Requirements follow the start.** An apprentice keeps those of the table in force on their start.
 - **Rates follow the calendar.** A day's hours earn the rate, in that day's table, of the highest step
-  reached by that day.
+  reached by that day, or the apprentice's starting rate if that's higher.
 - **Months.** Only whole months count. Six months from January 15 are met on July 15, and each
   calendar day of leave before then puts that off by a day. A month from January 31 is met on the last
   day of February.

@@ -2,8 +2,8 @@
 """Runs the built program, $PROGRAM, on four years of full-time records for many apprentices.
 
 An argument sets how many. Each has the same history, whose dates and amounts follow from the
-constants below, and payroll has paid them all the starting rate throughout. A second run has a new
-wage table every June, and wages that were paid correctly.
+constants below, and payroll has paid them all the first step's rate throughout. A second run has a new
+wage table every June, and wages that were paid correctly. In a third, they were hired above scale.
 """
 import os
 import subprocess
@@ -95,3 +95,14 @@ assert lines[5 + COUNT * STEPS:-4 - COUNT] == [
      money(cents(step_on(june), june)), str(june)]
     for name in names for june in junes[1:-1]]
 assert lines[-1] == ["Total"] + [money(sum(wages) * COUNT)] * 2 + ["0.00"] * 4, lines[-1]
+
+# Hired at 23.00, above the first two steps, they're owed what those fell short of it.
+write("apprentices", "apprentice,start,starting_rate", (f"{name},{START},23.00" for name in names))
+short = sum(8 * max(2300 - cents(step_on(day), day), 0) for day in workdays)
+amounts = [sum(wages) + short, sum(wages), 0, short, 0, 0]
+
+lines = report()
+assert lines[2:2 + COUNT * STEPS] == [
+    [name, str(step + 1), money(max(2300, cents(step, day))), str(day)]
+    for name in names for step, day in enumerate([START] + raises)]
+assert lines[-1] == ["Total"] + [money(amount * COUNT) for amount in amounts], lines[-1]

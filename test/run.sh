@@ -42,6 +42,23 @@ expect_exit 0 "$PROGRAM" dated --today 2026-04-03
 expect_text out 'Ana         2     22.00  23.50  2026-02-16'
 expect_text out 'Ana         1,888.00    1,792.00             0.00   96.00'
 
+# Dated on their start, that table would be Ana's and Ben's requirements, and put off Ben's raise.
+cp -R dated late
+sed s/2026-02-16/2026-01-05/ dated/wage_table.csv > late/wage_table.csv
+expect_exit 0 "$PROGRAM" late --today 2026-04-03
+expect_text out 'Ben         2     23.50  2026-02-17'
+
+# README.md's apprentice who was hired above scale wasn't overpaid.
+cp -R records hired
+cat > hired/apprentices.csv <<END
+apprentice,start,starting_rate
+Ana,2026-01-05,
+Ben,2026-01-05,
+Cy,2026-02-02,22.00
+END
+expect_exit 0 "$PROGRAM" hired --today 2026-04-03
+expect_text out 'Cy            352.00      352.00             0.00   0.00      0.00'
+
 # A report that couldn't be written mustn't look like a success.
 if [ -w /dev/full ]; then
   expect_exit 3 sh -c '"$PROGRAM" records > /dev/full'
