@@ -184,6 +184,8 @@ and speak of the runs that reach an answer.
 **Proved, about the records:**
 - Every step and category is kept as it's listed, and each step is in the table of its own date. Nobody
   who starts before the first table is accepted.
+- Everyone has the starting rate on their own row, if any. None is accepted that's below the first step's
+  rate in the table in force on their start.
 - Every class, leave, paycheck and payment of back pay goes once to the apprentice that it names and to
   nobody else, or it stops the report.
 - After corrections, a corrected entry is there once with its latest hours, or is gone if those are 0.
@@ -202,18 +204,19 @@ and speak of the runs that reach an answer.
   enough by the table in force on the start, and each of those three has the first day that it was met.
   Months are counted as "How it counts" says, and each takes from 28 to 31 days of service.
 - A step is listed at its rate on the day that it was reached, or else on today or the start, whichever
-  is later.
+  is later. If the apprentice's starting rate is higher, it's listed at that.
+- Adding, changing or removing a starting rate never moves the day that a step is reached.
 - No day of leave counts as served or is taken off twice, and work in a category that's already full
   brings no raise closer.
 - Each timesheet entry is priced once and in full, at the rate of the highest step reached by its day,
-  in the table in force on that day. No other step reached pays more. That rate is never below the
-  day's starting wage, and never falls.
+  in the table in force on that day, or at the starting rate if that's higher. So no hour earns less than
+  the starting rate, or than that day's rate for any step reached. An apprentice's rate never falls.
 - Adding a table that's dated after an apprentice's start never moves the day that they reach a step,
   and never changes what they earned before its date.
 - The runs at one step and rate follow one another from the start through today. Each lasts as long as
   its step and rate do, and has all the hours of its days.
 - A rate change is found for just those days after the start and through today on which the step held
-  is the day before's and its rate isn't, with that step and both rates.
+  is the day before's and the apprentice's rate isn't, with that step and both rates.
 - Each paycheck is set against the work of its own dates. Periods never overlap, and every day from the
   start through today is in one period or awaits payroll. Each period's earnings are right to the
   nearest cent.
@@ -237,8 +240,8 @@ and speak of the runs that reach an answer.
 Two tests give the program faulty, shuffled timesheets with their corrections, and compare the report
 on everyone, and each apprentice's own, with a day-by-day model of the true ones, both with dated tables
 and without. Another draws corrections with wrong names and dates, and checks the whole report or
-refusal. A script runs four years of full-time records for 200 apprentices, with one table and then
-with a new one every June. Each run takes about a second.
+refusal. A script runs four years of full-time records for 200 apprentices, with one table, then
+with a new one every June, and then with starting rates too. Each run takes about a second.
 
 **Checked on every run:** that no sum overflows, and that the records handed to the calculation are in
 the range and order that it needs. That includes the tables' dates rising, and no step paying less than

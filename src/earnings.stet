@@ -19,23 +19,31 @@ pub spec fn step_held(program: Program, apprentice: Apprentice, day: Int) -> Int
     else 0
 }
 
-// That step's rate in the day's table, in cents.
+// What the apprentice earns on a step whose rate in the table is `scale`.
+pub spec fn lifted(scale: Rate, apprentice: Apprentice) -> Rate {
+  if apprentice.starting_rate is some(hired_at) and hired_at > scale { hired_at } else { scale }
+}
+
+// The held step's rate in the day's table, or the starting rate if that's higher, in cents.
 pub spec fn rate_due(program: Program, apprentice: Apprentice, day: Int) -> Int {
   claim every rate: Rate {
     if is_rate_due(program, apprentice, day, rate) { result == rate.units }
   }
 
-  in_force(program, day).steps[step_held(program, apprentice, day)].rate.units
+  lifted(in_force(program, day).steps[step_held(program, apprentice, day)].rate, apprentice).units
 }
 
-// Whether `rate` is the day's best rate for the steps whose requirements are met on `day`.
+// Whether `rate` is the apprentice's best rate for the steps whose requirements are met on `day`.
 spec fn is_rate_due(program: Program, apprentice: Apprentice, day: Int, rate: Rate) -> Bool {
   (required, paid) = (in_force(program, apprentice.start), in_force(program, day))
   (every at, step in required.steps {
-    if qualifies(program.categories, step, apprentice, day) { paid.steps[at].rate <= rate }
+    if qualifies(program.categories, step, apprentice, day) {
+      lifted(paid.steps[at].rate, apprentice) <= rate
+    }
   })
     and (any at, step in required.steps {
-      qualifies(program.categories, step, apprentice, day) and paid.steps[at].rate == rate
+      qualifies(program.categories, step, apprentice, day)
+        and lifted(paid.steps[at].rate, apprentice) == rate
     })
 }
 
@@ -49,6 +57,12 @@ pub fn shifts(program: Program, apprentice: Apprentice, today: Day) -> List<Shif
       and result[at].hours == entry.hours
       and is_rate_due(program, apprentice, entry.day, result[at].rate)
       and result[at].rate.units == rate_due(program, apprentice, entry.day)
+  }
+
+  // No hour earns less than its step's rate in that day's table, or than the starting rate.
+  claim every shift in result {
+    shift.rate >= in_force(program, shift.day).steps[step_held(program, apprentice, shift.day)].rate
+      and shift.rate >= (apprentice.starting_rate else 0)
   }
 
   reached = program.table_on(apprentice.start).steps
@@ -108,11 +122,14 @@ pub fn step_and_rate(
 // What `step` pays this apprentice on `day`. A starting rate holds beyond the first step, or else
 // reaching a step that pays less would be a pay cut.
 pub fn own_rate(program: Program, apprentice: Apprentice, step: Size, day: Day) -> Rate {
+  claim result == lifted(in_force(program, day).steps[step].rate, apprentice)
+
   scale = program.table_on(day).steps[step].rate
   max(scale, apprentice.starting_rate else scale)
 }
 
-// Nobody works for less than the starting wage, and no leave, cap or new table takes a raise back.
+// Nobody works for less than the first step's rate, and no leave, cap, new table or new step
+// lowers anyone's.
 pub proof fn a_rate_never_falls(program: Program, apprentice: Apprentice, early: Day, late: Day) {
   require apprentice.start <= early <= late
 

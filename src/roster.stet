@@ -5,7 +5,7 @@ import csv
 import time { Date }
 import unicode
 import ./apprentice { Apprentice, BackPay, Class, Leave, Paycheck, Work, have_same_records }
-import ./program { Category, Program }
+import ./program { Category, Program, in_force }
 import ./sheets { Place, Problem, Row, Sheet, Sheets }
 import ./timesheets { Correction, Entry, Slot, Timesheets, cells_of, read_timesheets }
 import ./units { Amount, DailyHours, Day, Hours, Name, Rate, date_text, figure }
@@ -66,6 +66,8 @@ pub fn read_roster(files: Sheets, program: Program, today: Day) -> Roster {
     none_start_before(apprentice_rows(files), program.tables[0].effective)
   }
 
+  claim if succeeds { none_start_below_scale(apprentice_rows(files), program) }
+
   var roster = Roster { apprentices: Map(), today }
   roster.add_apprentices(apprentice_rows(files), program)
   roster.add_timesheets(read_timesheets(files, today), keys_of(program.categories))
@@ -111,6 +113,7 @@ fn Roster.add_apprentices(edit self, rows: [Row<ApprenticeRow>], program: Progra
   claim @today == old @today
   claim if succeeds { has_apprentices(self, rows) and has_no_records(self) }
   claim if succeeds { none_start_before(rows, program.tables[0].effective) }
+  claim if succeeds { none_start_below_scale(rows, program) }
 
   for row in rows {
     (name, start) = (row.value.apprentice, row.value.start.day_number())

@@ -86,6 +86,7 @@ spec fn has_apprentices(roster: Roster, rows: [Row<ApprenticeRow>]) -> Bool {
     roster.find(row.value.apprentice) is some(found)
       and found.name == row.value.apprentice
       and found.start == time.epoch_day(row.value.start)
+      and found.starting_rate == row.value.starting_rate
   })
     and every key, _ in roster.apprentices {
       any row in rows { is_for(row.value.apprentice, key) }
@@ -98,9 +99,17 @@ spec fn none_start_before(rows: [Row<ApprenticeRow>], earliest: Day?) -> Bool {
   }
 }
 
+spec fn none_start_below_scale(rows: [Row<ApprenticeRow>], program: Program) -> Bool {
+  every row in rows {
+    row.value.starting_rate is not some(rate)
+      or in_force(program, time.epoch_day(row.value.start)).steps[0].rate <= rate
+  }
+}
+
 spec fn has_no_records(roster: Roster) -> Bool {
   every _, listed in roster.apprentices {
-    listed == Apprentice { name: listed.name, start: listed.start }
+    listed
+      == Apprentice { name: listed.name, start: listed.start, starting_rate: listed.starting_rate }
   }
 }
 
@@ -182,6 +191,7 @@ spec fn kept_timesheets(before: Roster, after: Roster) -> Bool {
   has_each_changed(before, after, (_, was, now) => {
     now.name == was.name
       and now.start == was.start
+      and now.starting_rate == was.starting_rate
       and now.work == was.work
       and now.stray_lines == was.stray_lines
       and now.addition_lines == was.addition_lines

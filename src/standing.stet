@@ -1,7 +1,7 @@
 // Works out where one apprentice stands. Nothing is kept from one run to the next, so the answer
 // depends only on what the records say now.
 import ./apprentice { Apprentice, BackPay }
-import ./earnings { rate_due }
+import ./earnings { lifted, rate_due }
 import ./pay { Balance, Ledger, Period, is_divided, spans }
 import ./program { Program, Step, in_force }
 import ./progress { hours_worked }
@@ -51,13 +51,20 @@ pub spec fn is_balanced(balance: Balance, program: Program, apprentice: Apprenti
 }
 
 // The step at `at` as it's listed for an apprentice who reached it on `reached`, or hasn't yet.
-pub spec fn as_listed(program: Program, at: Int, start: Int, reached: Day?, today: Int) -> Step? {
+pub spec fn as_listed(
+  program: Program,
+  at: Int,
+  apprentice: Apprentice,
+  reached: Day?,
+  today: Int,
+) -> Step? {
+  start = apprentice.start
   required = try in_force(program, start).steps.get(at)
   priced_on = if reached is some(day) { day } else if start > today { start } else { today }
   Step {
     ..required,
     name: program.tables[0].steps[at].name,
-    rate: in_force(program, priced_on).steps[at].rate,
+    rate: lifted(in_force(program, priced_on).steps[at].rate, apprentice),
   }
 }
 
@@ -70,7 +77,7 @@ pub spec fn are_listed(
   required = in_force(program, apprentice.start).steps
   steps.size == required.size and every at, step in required {
     (listed, dates) = steps[at]
-    as_listed(program, at, apprentice.start, dates.reached(), today) == listed
+    as_listed(program, at, apprentice, dates.reached(), today) == listed
       and is_dated(dates, program.categories, step, apprentice, today)
   }
 }

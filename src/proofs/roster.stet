@@ -51,6 +51,7 @@ pub proof fn same_entries_give_same_records(
   prove back_pay_rows(faulty) == back_pay_rows(right)
   prove every key: Text {
     one.apprentices.get(key)?.start == other.apprentices.get(key)?.start
+      and one.apprentices.get(key)?.starting_rate == other.apprentices.get(key)?.starting_rate
   } by {
     same_start(one, other, apprentice_rows(right), key)
   }
@@ -87,6 +88,7 @@ proof fn same_other_rows(one: Sheets, other: Sheets) {
 proof fn same_start(one: Roster, other: Roster, rows: [Row<ApprenticeRow>], key: Text) {
   require has_apprentices(one, rows), has_apprentices(other, rows)
   claim one.apprentices.get(key)?.start == other.apprentices.get(key)?.start
+  claim one.apprentices.get(key)?.starting_rate == other.apprentices.get(key)?.starting_rate
 }
 
 proof fn same_paychecks(one: [Paycheck], other: [Paycheck]) {
