@@ -1,0 +1,49 @@
+# Reviews
+
+## 2027-01-06, at 2083bc4: no bug found
+
+### What I tried, on the built program
+- The owner's 31 cases, which all pass.
+- 1,500 random folders against a day-by-day model of my own. They mixed dated and future tables, starting
+  rates at and above later steps, caps, overlapping and open leave, starts on January 31, February 29 and
+  a table's date, repeated corrections, gaps in pay and shuffled rows. Both reports agreed with it on
+  every raise, rate change and amount.
+- 27 ways to write a starting rate, odd and accented names, huge numbers, and the years 0000 and 9999.
+- Each file empty, cut short and pasted twice. A BOM, CRLF, CR alone, UTF-16 and blank columns. 768
+  back-pay files with stray quotes, none of which lost a row without a word.
+- A linked folder, a linked file, a folder inside another, wrong options and time zones.
+- Four years of full-time records for 1,000 apprentices, which take about 4 seconds.
+
+### For the owner to decide
+None of these breaks a written rule, except as the second says, but each could hurt someone. The likeliest
+come first. Figures are for example/ as of 2026-04-03, where Ana is owed 48.00. In 1 to 7 the program
+exits with 0 and gives no warning.
+
+1. **A heading that's nearly `starting_rate` is ignored.** With Cy at 24.00, Cy is owed 32.00. Under the
+   heading `Starting Rate` or `starting-rate`, Cy is overpaid 32.00, since it's an extra column. Should
+   such a heading be read or refused?
+2. **A starting rate has no ceiling, and outlasts the first step** (the open question in NOTES.md). Hired
+   at 23.00, Ana keeps that on step 2, which pays 22.00, and is owed 232.00. The ticket gives the rate
+   only on the first step, but a cut would break "My rate never falls". A slip of `220.0` for `22.00` is
+   accepted too, though the top step pays 25.00, and she's owed 17,568.00. Should a rate above the second
+   step's, or the top step's, be refused or pointed out?
+3. **A correction can be dated before the work that it corrects.** `Ben,2026-02-03,wiring,8,2026-03-20`
+   is taken back by `Ben,2026-02-03,wiring,4,2026-03-25`, and he's owed nothing. With 2025 typed in that
+   last date, the first correction stands, and he's owed 84.00. Should that `corrected_on` be refused?
+4. **Leave that's typed a year late counts as served.** With Ana's leave in 2027, her raise moves from
+   February 10 to February 5, and she's owed 64.00. Should future leave be pointed out?
+5. **A file that's cut inside its last number is accepted.** If back_pay.csv ends `Ben,2026-03-13,3`, with
+   no line break, 29.00 of his 32.00 is owed again. If pay.csv ends with `35` for `352.00`, Cy is owed
+   285.00. Good files may lack a last line break too. Should it be pointed out?
+6. **Anything but regular wages in pay.csv hides back pay,** as README.md warns. An overtime premium of
+   48.00 in Ana's January leaves her owed nothing, and 160.00 of helper's wages from before her start
+   shows 112.00 overpaid. You settled both before, but helpers who become apprentices make the second
+   likelier. Should a pay period that begins before the start be pointed out for them?
+7. **Some commas still lose digits into an extra column,** as README.md warns, and as you've accepted.
+   Under `apprentice,date,amount,note`, `Ana,2026-03-20,47,50` counts as 47.00. In a wage table that ends
+   with `note`, `2,22,1,000,0,1` needs 1 hour and no months, so Ana, Ben and Cy are raised on their first
+   day of work.
+8. **A late table can stop everyone's report,** as README.md says. Cy was hired at 20.50 on February 2,
+   and a table of February 1 pays 21.00. Even `--apprentice Ana` is refused until Cy's cell is blanked.
+9. **A file that's a link to one outside the folder is refused** with exit 2 and "access is denied", though
+   the user can read it. README.md doesn't mention that. A link to the whole folder works.
