@@ -178,8 +178,8 @@ rate in the table in force on the apprentice's start. If a late table puts it be
 
 ## What's proved and what's tested
 The proofs begin with the files' rows, once their cells have been read as names, dates and numbers.
-They end with each apprentice's dates and amounts, before those are printed. They cover any records,
-and speak of the runs that reach an answer.
+They end with each apprentice's dates and amounts, before those are printed. They hold for any records,
+but don't promise that the command gives a report.
 
 **Proved, about the records:**
 - Every step and category is kept as it's listed, and each step is in the table of its own date. Nobody
@@ -191,20 +191,20 @@ and speak of the runs that reach an answer.
 - After corrections, a corrected entry is there once with its latest hours, or is gone if those are 0.
   No other entry with hours is lost or doubled, and each goes once to its own apprentice.
 - The corrected timesheet is refused exactly when it has an unlisted name, a date before the start or
-  after today, hours outside 0 to 24, a repeated entry or more than 24 hours in a day.
-- Every correction of 0 hours that has nothing to remove is found. It's refused if its apprentice or
-  category isn't listed, and is otherwise noted for its apprentice. That no other is noted as
-  having nothing to remove is only tested.
-- Every correction that adds an entry stops the report or is noted for its own apprentice, and no other
-  correction is noted as adding one.
+  after today, hours outside 0 to 24, a repeated entry or more than 24 hours in a day. Timesheet rows
+  of 0 hours are left out of those checks.
+- Every correction of 0 hours that has nothing to remove is refused if its apprentice or category isn't
+  listed, and is otherwise marked for "To check". That none is marked by mistake is only tested.
+- Every correction that adds an entry stops the report or is marked for its apprentice's "To check", and
+  no other is marked as adding one.
 - No correction with a `corrected_on` after today is accepted.
 
 **Proved, about the dates and amounts:**
-- A step is reached on the first day that its capped work hours, classroom hours and months are all
-  enough by the table in force on the start, and each of those three has the first day that it was met.
-  Months are counted as "How it counts" says, and each takes from 28 to 31 days of service.
-- A step is listed at its rate on the day that it was reached, or else on today or the start, whichever
-  is later. If the apprentice's starting rate is higher, it's listed at that.
+- An apprentice reaches a step on the first day that their capped work hours, classroom hours and months
+  all meet the table in force on their start. The date for each of the three is the first day it was met.
+- Months are counted as "How it counts" says, and each takes from 28 to 31 days of service.
+- A step is listed at its rate on the day that it was reached. One that isn't reached yet has today's
+  rate, or the rate on the start if that's later. Either has the starting rate if that's higher.
 - Adding, changing or removing a starting rate never moves the day that a step is reached.
 - No day of leave counts as served or is taken off twice, and work in a category that's already full
   brings no raise closer.
@@ -213,15 +213,17 @@ and speak of the runs that reach an answer.
   the starting rate, or than that day's rate for any step reached. An apprentice's rate never falls.
 - Adding a table that's dated after an apprentice's start never moves the day that they reach a step,
   and never changes what they earned before its date.
-- The runs at one step and rate follow one another from the start through today. Each lasts as long as
-  its step and rate do, and has all the hours of its days.
-- A rate change is found for just those days after the start and through today on which the step held
-  is the day before's and the apprentice's rate isn't, with that step and both rates.
+- The rows under "Rate from" cover each day from the start through today once. Each lasts as long as its
+  step and rate do, and has all the hours of its days.
+- Through today, a rate change is found whenever an apprentice's rate changes while they stay on the same
+  step, and at no other time. It has the right day, step, old rate and new rate.
 - Each paycheck is set against the work of its own dates. Periods never overlap, and every day from the
   start through today is in one period or awaits payroll. Each period's earnings are right to the
   nearest cent.
-- What's owed or overpaid is those earnings, less the paychecks and the back pay issued. Issuing back
-  pay lowers what's owed by just that amount, down to 0, and issuing all of it overpays nobody.
+- What's owed or overpaid is what was earned through the last pay period, less the paychecks and the back
+  pay issued. Work that awaits payroll is left out.
+- Recording back pay lowers what's owed by just that amount, down to 0. Issuing all that's owed overpays
+  nobody.
 - A folder with a faulty timesheet and its corrections gives everyone the same dates and amounts as one
   with the true timesheet, in any order, and no corrections, provided that both are accepted.
 
@@ -230,9 +232,12 @@ and speak of the runs that reach an answer.
   spellings count as the same name. One test puts unreadable cells in every column of every file.
   Others draw files with stray quotes, short rows or a missing line break, and check that no record is
   lost, or draw amounts and caps with thousands commas, and check that no digit is.
-- The refusals that aren't listed above, such as of a wage table that's out of order, lists other steps
-  or lowers a rate, repeated back pay or leave that ends before the start, and that valid records are
-  accepted, apart from the timesheet.
+- Finding the optional columns, `effective` and `starting_rate`. A heading such as `starting rate` is an
+  extra column, so its rates are ignored without a word.
+- The refusals that aren't listed above. They include repeated back pay, leave that ends before the
+  start, and a wage table that's out of order, lists other steps or lowers a rate.
+- That valid records are accepted, such as a starting rate equal to the first step's. That's proved only
+  for the corrected timesheet.
 - The command's options and exit codes, and handing the records that were read to the calculation.
 - Printing the reports. That includes the totals, what's "to go", the table of categories, the date of
   the requirements' table, the lines under "To check", and listing each rate change once and in order.
@@ -245,4 +250,5 @@ with a new one every June, and then with starting rates too. Each run takes abou
 
 **Checked on every run:** that no sum overflows, and that the records handed to the calculation are in
 the range and order that it needs. That includes the tables' dates rising, and no step paying less than
-the step below or than it did in the table before.
+the step below or than it did in the table before. The proof that a rate never falls relies on these
+checks. If one fails, there's no report.
