@@ -47,3 +47,52 @@ exits with 0 and gives no warning.
    and a table of February 1 pays 21.00. Even `--apprentice Ana` is refused until Cy's cell is blanked.
 9. **A file that's a link to one outside the folder is refused** with exit 2 and "access is denied", though
    the user can read it. README.md doesn't mention that. A link to the whole folder works.
+
+## 2027-01-06, at 64bf959: a second review, and no bug found
+
+### What I tried, on the built program
+- 100 histories of eight rounds: correct an entry, issue what's owed or recover what's overpaid, and
+  correct again. Both reports always matched those of an edited timesheet, "To check" named just the right
+  corrections, and each round settled at 0.
+- 4,000 folders with one or two mistyped characters. None panicked, and each refusal named a file and line.
+- Odd forms of hours, months, amounts and dates, such as `7:30`, `(32.00)` and dates with times. Unicode
+  line breaks, rows that run together, and the report added to one of its own files.
+- One apprentice's report before their start, with leave still to come, and with large negative amounts.
+- Odd folder names, `..`, links within the folder, and a full or closed output, which exits with 3.
+- Five years for 200 apprentices, with 100 categories, 12 steps, daily pay and 250 leaves each. That takes
+  22 seconds, and 33 with all 780,000 entries added by corrections. A start in the year 0021 costs a few
+  seconds, and `--today 9999-12-31` takes 69 for 50 apprentices.
+
+### For the owner to decide
+These go on from the nine above, with the same example and date, likeliest first. None breaks a written
+rule, except as 17 says. In each the program exits with 0, and only in 13 does it give a warning.
+
+10. **Moving hours into a category that has some that day loses those.** Add
+    `Ben,2026-02-03,blueprint reading,4` to the timesheet, and he's owed 84.00. To move that day's 4 hours of
+    wiring there, README.md says to "set the old entry to 0 and add the new one". Corrections of `wiring,0`
+    and `blueprint reading,4` leave him 4 hours of his 8, and owed nothing. The second has to give the
+    total, 8, since it replaces. Should README.md say so there?
+11. **One correction replaces both rows of a repeated entry.** Beside `Ben,2026-02-03,wiring,4`, a second
+    job's `Ben,2026-02-03,wiring,3` is refused. But if the first was already corrected to 8, the new row is
+    accepted and earns nothing. He's owed 84.00, where 11 hours give 144.00. NOTES.md lets a correction mend
+    what would be refused. Should one that replaces several rows be pointed out?
+12. **Back pay for work after the last pay period shows as overpaid.** Ben's pay ends with February. Add
+    `Ben,2026-03-02,wiring,8`, and 176.00 awaits payroll, though Ana's March has been paid. Issue that as back
+    pay, and he's overpaid 176.00 while the same 176.00 still awaits payroll. A pay period of 0 mends it, as
+    README.md says, but nothing prompts it. With no rows in pay.csv, nobody is owed anything even a year on.
+    Should work that has long awaited payroll be pointed out?
+13. **One day's work during leave hides any later one,** since only the first is named. With leave on
+    January 12, a day that Ana worked, she's owed 32.00 and "To check" names that day. Leave the end of her
+    next leave blank too, and she loses her raise and is overpaid 32.00, while "To check" doesn't change.
+    Should each leave with work in it have a line?
+14. **Back pay can be dated before the start.** `Ana,2019-03-01,48` leaves her owed nothing, and someone who
+    hasn't started can be overpaid. NOTES.md says that it counts whatever its date, but your ticket spoke
+    only of future ones. Should it be refused, as work and classes are?
+15. **A table with a mistyped year goes unmentioned.** Date README.md's second table 2062-02-16, and Ana is
+    owed 48.00 in place of 96.00. Should the report name tables that aren't in force yet?
+16. **Leave that's entered by the working week leaves its weekends served.** Ana's leave from January 28
+    to February 6 puts her raise on February 15. As two rows that skip the weekend, it's February 13. Should
+    README.md say to enter an absence as one row?
+17. **A thousands point is read as a decimal point.** README.md allows two decimal places, but more are
+    accepted if they're zeros. With a wiring cap of 2000 and step 2 at `1.000` work hours, Ana and Ben are
+    raised, and at `1000` neither is. `1.032` is refused. Should `1.000` be?
