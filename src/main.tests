@@ -1340,3 +1340,51 @@ test "a starting rate above the second step holds until a table passes it" with 
       .contains("\n3     27.00  not yet")
   })
 }
+
+test "a starting rate counts however its heading is spelled, and start_rate is an extra column"
+    with scenarios {
+  apprentices = """
+    Apprentice,Start,Starting Rate,start_rate
+    Ana,2026-01-05,,30.00
+    Ben,2026-01-05,,
+    Cy,2026-02-02,24.00,
+    """
+
+  wage_table = """
+    step,rate,WorkHours,class-hours,months
+    1,20.00,0,0,0
+    2,22.00,40,6,1
+    3,25.00,80,12,4
+    """
+
+  expected = """
+    Steps reached by 2026-04-03
+    Apprentice  Step   Rate  From
+    Ana         1     20.00  2026-01-05
+    Ana         2     22.00  2026-02-10
+    Ben         1     20.00  2026-01-05
+    Ben         2     22.00  2026-02-10
+    Cy          1     24.00  2026-02-02
+
+    Back pay
+    Apprentice    Earned  Wages paid  Back pay issued   Owed  Overpaid  Awaiting payroll
+    Ana         1,840.00    1,792.00             0.00  48.00      0.00             88.00
+    Ben         1,112.00    1,080.00            32.00   0.00      0.00              0.00
+    Cy            384.00      352.00             0.00  32.00      0.00              0.00
+    Total       3,336.00    3,224.00            32.00  80.00      0.00             88.00
+
+    """
+
+  with_example(() => {
+    write_file("example/apprentices.csv", apprentices)
+    expect run_command(command) == CommandResult { stdout: expected }
+
+    write_file("example/wage_table.csv", wage_table)
+    write_file("example/corrections.csv", "apprentice,date,category,hours,Corrected On\n")
+    expect run_command(command) == CommandResult { stdout: expected }
+
+    write_file("example/apprentices.csv", apprentices.replace("start_rate", "starting_rate"))
+    expect run_command(command)
+      == refused("apprentices.csv, line 1: two columns have the same name")
+  })
+}
