@@ -1388,3 +1388,55 @@ test "a starting rate counts however its heading is spelled, and start_rate is a
       == refused("apprentices.csv, line 1: two columns have the same name")
   })
 }
+
+// Records that have every column, even the optional ones, and a row in every file.
+fn with_every_column() -> Sheets {
+  var files = sheets_with(small_program + good_rows)
+  files[:wage_table] = february_rise
+  files[:apprentices] = "apprentice,start,starting_rate\nAna,2026-01-05,20.50\nBen,2026-01-05,"
+  files
+}
+
+// Draws a heading for a column, with any case and any spaces, hyphens and underscores.
+fn respell(edit rng: Rng, column: Str) -> Text {
+  gaps: [Str] = [" ", "-", "_", " - ", "__", "\t", "\u{a0}", "\u{2010}", "\u{2011}"]
+  var heading = ""
+  for letter in column.replace("_", "").char_list().map(char => "{char}") + [Text("")] {
+    if rng.below(4) == 0 { heading.add(gaps[rng.below(gaps.size)]) }
+    heading.add(if rng.below(2) == 0 { letter.upper_ascii() } else { letter })
+  }
+
+  heading
+}
+
+test "however its headings are spelled, every column of every file is read" (seed: u64) {
+  var rng = random.new(seed), files = with_every_column()
+  expected = report(files, "Ana", day("2026-04-03"))
+  sheet = each(Sheet.all)
+  var lines = files[sheet].lines().map(line => Text(line))
+  lines[0] = lines[0].split(',').map(column => respell(edit rng, column)).join(",")
+  files[sheet] = lines.join("\n")
+  expect report(files, "Ana", day("2026-04-03")) == expected
+}
+
+test "however they're spelled, two headings for any one column are refused" (seed: u64) {
+  var rng = random.new(seed), files = with_every_column()
+  sheet = each(Sheet.all)
+  lines = files[sheet].lines().map(line => line.split(',').map(cell => Text(cell)))
+  for at, column in lines[0] {
+    var doubled = lines.map(cells => cells + [cells[at]])
+    doubled[0][at] = respell(edit rng, column)
+    files[sheet] = doubled.map(cells => cells.join(",")).join("\n")
+    expect complaint_about(files) == "{sheet.file_name()}, line 1: two columns have the same name"
+  }
+}
+
+test "extra headings may differ in just their spaces, hyphens and underscores" {
+  extras = each("job no,job_no,job-no,jobno", "-,_,", "starting_rate,Starting Rate")
+  expect complaint_about_file(:classes, "apprentice,date,hours,{extras}") == "accepted"
+}
+
+test "a thousands comma is refused however the amount's heading is spelled" {
+  expect complaint_about_file(:back_pay, "apprentice,date,Amount_,note\nAna,2026-03-20,1,032.00")
+    == "back_pay.csv, line 2: {split_number("amount", "1", "032.00")}"
+}
