@@ -48,8 +48,10 @@
   own rate, even on leave. A day on which a step is reached has no row, and the start is such a day.
 - With dated tables, one apprentice's report names the table of their requirements, and lists each run
   of days with the same step and rate. A table that leaves their rate alone doesn't end a run.
-- Headings may be in any order or case, and extra columns are ignored, but two columns with the same
-  heading are refused. Files are UTF-8.
+- Headings may be in any order. In matching one to a column, tabs and Unicode's other spaces count as
+  spaces, and its hyphen and non-breaking hyphen as hyphens. Files are UTF-8.
+- Two extra columns are refused if their headings differ only in case or in the spaces around them, but
+  `job no` may stand beside `job_no`.
 - A CR by itself counts as a line break, so a cell can't have one.
 - The headings are refused if one is a number or has a date in it, and no row follows them, since a row
   has probably been added to the end of their line.

@@ -47,6 +47,11 @@ are written as 2026-01-05, and hours and money as plain numbers with up to two d
 | pay.csv | apprentice, from, to, amount | a pay period's first and last days, and its gross wages, less any overtime premium or back pay |
 | back_pay.csv | apprentice, date, amount | back pay that was issued or, if negative, an overpayment that was recovered |
 
+**A heading matches a column whatever its case, spaces, hyphens and underscores,** so `starting-rate`,
+`StartingRate` and `Work Hours` are all read. Two headings for the same column are refused. Any other
+heading is an extra column, which is ignored without a word. That matters for the optional columns: rates
+under `start_rate`, or dates under `effective date`, aren't read.
+
 **A row is one line.** In every file, a cell or heading with a line break in it is refused, at the line
 where its row begins. Quoted commas and quotes within a line work, as in `"Elm St, 2"" pipe"`.
 
@@ -232,8 +237,8 @@ but don't promise that the command gives a report.
   spellings count as the same name. One test puts unreadable cells in every column of every file.
   Others draw files with stray quotes, short rows or a missing line break, and check that no record is
   lost, or draw amounts and caps with thousands commas, and check that no digit is.
-- Finding the optional columns, `effective` and `starting_rate`. A heading such as `starting rate` is an
-  extra column, so its rates are ignored without a word.
+- Matching headings to columns, including the optional `effective` and `starting_rate`. Tests draw
+  spellings of every heading in every file, and check that each is read, and that a second is refused.
 - The refusals that aren't listed above. They include repeated back pay, leave that ends before the
   start, and a wage table that's out of order, lists other steps or lowers a rate.
 - That valid records are accepted, such as a starting rate equal to the first step's. That's proved only

@@ -29,7 +29,7 @@ pub Problem is Shown {
 
 pub fn Place.problem(self, take message: Text) -> Problem { Problem { place: self, message } }
 
-// Headings may be in any order or case, and other columns are ignored, as are rows of empty cells.
+// Headings may be in any order, and other columns are ignored, as are rows of empty cells.
 // Each of T's columns has to be there, unless it's `optional`.
 pub fn rows<T: csv.Csv + Owned>(
   sheets: Sheets,
@@ -47,16 +47,31 @@ pub fn rows<T: csv.Csv + Owned>(
   }
 }
 
-// Headings that can't be read have no columns, and `rows` says what's wrong with them.
+// Headings that can't be read have no columns. It's for `rows` to say what's wrong with them, and
+// to refuse a column that has two.
 pub fn has_column(sheets: Sheets, sheet: Sheet, column: Str) -> Bool {
   text = sheets.get(sheet) else panic("every sheet is loaded")
-  reader = read_headings(text) catch _ { return false }
-  reader.names.has(column)
+  reader = csv.named_reader(text, ',') catch _ { return false }
+  reader.names.any(heading => heading_key(heading) == heading_key(column))
 }
 
-fn read_headings(text: Str) -> csv.Reader {
+// A heading matches a column whatever its case, spaces, hyphens and underscores. One that was
+// pasted may have Unicode's spaces or hyphens, which look just the same.
+fn heading_key(heading: Str) -> List<Char> {
+  heading.lower_ascii()
+    .char_list()
+    .filter(char => not char.is_space() and char is not '_' | '-' | '\u{2010}' | '\u{2011}')
+}
+
+// A heading for one of `columns` takes its name. An extra heading keeps its inner spaces and its
+// punctuation, which may be all that tells it from another, or be part of a date.
+fn read_headings(text: Str, columns: [Text]) -> csv.Reader {
   var reader = csv.named_reader(text, ',')
-  reader.rename_columns(name => name.trim().lower_ascii())
+  reader.rename_columns(heading => {
+    columns.first_where(column => heading_key(heading) == heading_key(column))
+      else heading.trim().lower_ascii()
+  })
+
   reader
 }
 
@@ -69,10 +84,10 @@ fn parse<T: csv.Csv + Owned>(text: Str, sheet: Sheet, optional: [Str]) -> List<R
     )
   }
 
-  var reader = read_headings(text)
+  columns = csv.column_names<T>()
+  var reader = read_headings(text, columns)
 
   // This can't wait for the first row. A file with one record and no headings would look empty.
-  columns = csv.column_names<T>()
   for column in columns {
     if not reader.names.has(column) and not optional.has(column) {
       fail Place { sheet, line: 1 }.problem("there's no column named {column}")
