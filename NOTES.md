@@ -1,11 +1,7 @@
 # Notes
 
 ## Open questions about the spec
-- What does someone earn on a later step that pays less than their starting rate? The ticket gives the
-  starting rate on the first step, and then has them move up "like anyone else". Hired at 23.00, they'd
-  fall to 22.00 on step 2, against rule 12. So they keep 23.00 until a step or a table pays more. That
-  goes even for one who reaches step 2 on their first day, whose report would otherwise list 23.00 and
-  then 22.00. Is that wanted, or should such a starting rate be refused?
+None.
 
 ## Rules that must always hold
 1. I get each raise on the first day that I have its work hours, its classroom hours and its months,
@@ -41,7 +37,7 @@
   in the table before. A table that stops short is refused at its last row. Reports spell a step as the
   first table does.
 - A starting rate is refused if it's below the first step's rate in the table in force on the start, even
-  if the apprentice hasn't started yet.
+  if the apprentice hasn't started yet. It's never refused for being above a later step's.
 - A listed step shows its rate on the day that it was reached. One that isn't reached yet shows today's
   rate, or the rate on the start if that's later. Either shows the starting rate if that's higher.
 - "Rate changes from new wage tables" has each day through today on which a table changes the apprentice's
