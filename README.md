@@ -72,9 +72,8 @@ one day as their sum.
 
 **To correct a timesheet,** edit it, or keep the original and add a row to corrections.csv. That row
 replaces the hours for its apprentice, date and category, or adds them if there were none, and 0
-removes them. To move hours, set the old entry to 0 and add the new one. If an entry is corrected
-more than once, the latest `corrected_on` stands, and editing the timesheet doesn't override it. A
-`corrected_on` after today is refused.
+removes them. If an entry is corrected more than once, the latest `corrected_on` stands, and editing
+the timesheet doesn't override it. A `corrected_on` after today is refused.
 
 A correction of 0 hours has nothing to remove if no timesheet row, and no correction with an earlier
 `corrected_on`, has its apprentice, date and category. If its apprentice or category isn't listed, it
@@ -94,6 +93,19 @@ and nothing once that's issued:
     out/wagestep /tmp/records
     echo 'Ben,2026-04-10,84.00' >> /tmp/records/back_pay.csv
     out/wagestep /tmp/records
+
+**To move hours,** correct the old entry to 0, and correct the new one to the day's whole total in the
+new category. That includes any hours that were there already, since the correction replaces them.
+
+Here Ben has 4 hours of wiring and 4 of blueprint reading on February 3, but all 8 were really blueprint
+reading. So its correction gives 8, and he's owed 84.00. One that gave just the 4 that moved would leave
+him 4 hours for the day, and owed nothing.
+
+    cp -R example /tmp/moved
+    echo 'Ben,2026-02-03,blueprint reading,4' >> /tmp/moved/timesheets.csv
+    echo 'Ben,2026-02-03,wiring,0,2026-03-20' >> /tmp/moved/corrections.csv
+    echo 'Ben,2026-02-03,blueprint reading,8,2026-03-20' >> /tmp/moved/corrections.csv
+    out/wagestep /tmp/moved --today 2026-04-03
 
 ## When rates change
 Give wage_table.csv an `effective` column. Rows with the same date are one table, in force from that day

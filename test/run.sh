@@ -27,6 +27,14 @@ expect_exit 0 "$PROGRAM" records
 grep -qF "Steps reached by $before" out || expect_text out "Steps reached by $(date +%F)"
 expect_text out 'Ana         2     22.00  2026-02-10'
 
+# README.md's way to move hours keeps those that the new category already had.
+cp -R records moved
+echo 'Ben,2026-02-03,blueprint reading,4' >> moved/timesheets.csv
+echo 'Ben,2026-02-03,wiring,0,2026-03-20' >> moved/corrections.csv
+echo 'Ben,2026-02-03,blueprint reading,8,2026-03-20' >> moved/corrections.csv
+expect_exit 0 "$PROGRAM" moved --today 2026-04-03
+expect_text out 'Ben         1,196.00    1,080.00            32.00   84.00'
+
 # README.md's new table was settled late, so the difference on work already paid is owed.
 cp -R records dated
 cat > dated/wage_table.csv <<END
