@@ -109,6 +109,45 @@ test "work during leave is paid, and pointed out" with scenarios {
   })
 }
 
+test "work during one leave doesn't hide work during another" with scenarios {
+  leave = """
+    apprentice,from,to
+    Ana,2026-01-28,
+    Cy,2026-02-16,
+    Ben,2026-02-16,2026-02-20
+    Ana,2026-01-12,2026-01-12
+    Ana,2026-02-09,2026-02-09
+    """
+
+  expected = """
+    Steps reached by 2026-04-03
+    Apprentice  Step   Rate  From
+    Ana         1     20.00  2026-01-05
+    Ben         1     20.00  2026-01-05
+    Ben         2     22.00  2026-02-10
+    Cy          1     20.00  2026-02-02
+
+    Back pay
+    Apprentice    Earned  Wages paid  Back pay issued  Owed  Overpaid  Awaiting payroll
+    Ana         1,760.00    1,792.00             0.00  0.00     32.00             80.00
+    Ben         1,112.00    1,080.00            32.00  0.00      0.00              0.00
+    Cy            320.00      352.00             0.00  0.00     32.00              0.00
+    Total       3,192.00    3,224.00            32.00  0.00     64.00             80.00
+
+    To check
+    Ana has work during the leave on line 2 of leave.csv, first on 2026-02-09.
+    Ben has work during the leave on line 4 of leave.csv, first on 2026-02-17.
+    Ana has work during the leave on line 5 of leave.csv, first on 2026-01-12.
+    Ana has work during the leave on line 6 of leave.csv, first on 2026-02-09.
+
+    """
+
+  with_example(() => {
+    write_file("example/leave.csv", leave)
+    expect run_command(command) == CommandResult { stdout: expected }
+  })
+}
+
 test "an apprentice who hasn't started has reached no step" with scenarios {
   with_example(() => {
     add_row("apprentices.csv", "Di,2026-04-04")
