@@ -22,6 +22,7 @@ None.
 12. My rate never falls.
 13. My starting rate never moves the day that I reach a step.
 14. No hour of mine earns less than my step's rate in the table in force on that day.
+15. Every leave of mine that has work in it is pointed out.
 
 ## Other rules
 - There's no overtime, so every hour earns its day's rate. An overtime premium that's left in the pay
@@ -78,5 +79,5 @@ None.
   periods is owed in full, and each such gap is rounded like a period.
 - Leave that ends before the apprentice's start is refused. Leave that only begins before it is accepted.
 - Leave may overlap other leave, or lie in the future. Work and classes during leave still count, so a
-  raise can fall during leave. The report points out such work under "To check".
+  raise can fall during leave. A class during leave isn't pointed out.
 - A rate, a cap or a required number of hours can be up to 1,000,000, and a payment up to 10,000,000.

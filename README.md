@@ -66,6 +66,12 @@ one whose next column isn't an extra one, and a decimal comma, as in `48,50`.
 **If a pay period begins before the apprentice's start,** enter only its wages for the apprenticeship,
 since all of its amount counts as paid. Leave may begin before the start too, but can't end before it.
 
+**Work during leave is paid, and pointed out,** since leave with a wrong or blank end holds up raises. Each
+row of leave.csv that has work in it, after corrections, gets its own line under "To check", even where rows
+overlap. These lines come first, in the order of leave.csv:
+
+    Ana has work during the leave on line 2 of leave.csv, first on 2026-02-09.
+
 **Once you issue back pay,** add it to back_pay.csv alone, even if it went out with a paycheck. A row
 with the same apprentice, date and amount as an earlier one is refused, so enter two equal payments on
 one day as their sum.

@@ -6,8 +6,11 @@ pub data Work { day: Day, category: Size, hours: DailyHours }
 
 pub data Class { day: Day, hours: DailyHours }
 
-// Both ends are days of leave. `to` is none until the apprentice's return is known.
-pub data Leave { from: Day, to: Day? }
+// Both ends are days of leave. `to` is none until the apprentice's return is known. `line` is its
+// line of leave.csv.
+pub data Leave { from: Day, to: Day?, line: Int }
+
+pub fn Leave.covers(self, day: Int) -> Bool { @from <= day <= (@to else day) }
 
 // The regular wages for the work done on the days from `from` through `to`.
 pub data Paycheck { from: Day, to: Day, amount: Amount } where from <= to

@@ -95,7 +95,7 @@ test "a statement shows a missed paycheck, open leave and an overpayment" with s
       "Overpaid 7.00",
       "",
       "To check",
-      "Cy has work during leave, first on 2026-03-02.",
+      "Cy has work during the leave on line 3 of leave.csv, first on 2026-03-02.",
     ]
   })
 }
@@ -105,7 +105,9 @@ test "work during leave is paid, and pointed out" with scenarios {
     add_row("timesheets.csv", "Cy,2026-02-20,wiring,1\nCy,2026-02-16,wiring,1")
     report = run_command(command).stdout
     expect report.contains("Cy            360.00")
-    expect report.ends_with("\n\nTo check\nCy has work during leave, first on 2026-02-16.\n")
+    expect report.ends_with(
+      "\n\nTo check\nCy has work during the leave on line 3 of leave.csv, first on 2026-02-16.\n"
+    )
   })
 }
 
@@ -315,7 +317,7 @@ test "corrections to check follow work during leave, in their file's order" with
     Total       600.00      640.00             0.00  0.00     40.00              0.00
 
     To check
-    Ben has work during leave, first on 2026-01-05.
+    Ben has work during the leave on line 2 of leave.csv, first on 2026-01-05.
     Ben's correction on line 2 of corrections.csv has nothing to remove.
     Ana's correction on line 4 of corrections.csv has nothing to remove.
 
@@ -376,7 +378,7 @@ test "corrections that add an entry are listed among those with nothing to remov
     Total       868.00      640.00             0.00  228.00      0.00              0.00
 
     To check
-    Ben has work during leave, first on 2026-01-06.
+    Ben has work during the leave on line 2 of leave.csv, first on 2026-01-06.
     Ben's correction on line 2 of corrections.csv adds an entry that isn't on the timesheet.
     Ana's correction on line 3 of corrections.csv has nothing to remove.
     Ana's correction on line 4 of corrections.csv adds an entry that isn't on the timesheet.

@@ -68,10 +68,10 @@ pub fn class_hours(classes: [Class], day: Day) -> Hours {
   total
 }
 
-pub fn is_on_leave(leave: [Leave], day: Int) -> Bool {
+fn is_on_leave(leave: [Leave], day: Int) -> Bool {
   claim result == is_leave(leave, day)
 
-  leave.any(period => period.from <= day <= (period.to else day))
+  leave.any(period => period.covers(day))
 }
 
 // Returns the days served before `day` begins. Asking about each day in turn means that leave

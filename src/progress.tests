@@ -31,8 +31,10 @@ fn served_with(leave: [Leave]) -> Int {
 
 test "each day of leave is taken off once" {
   expect served_with([]) == 30
-  expect served_with([Leave { from: 110, to: 110 }]) == 29
-  expect served_with([Leave { from: 112, to: 119 }, Leave { from: 110, to: 114 }]) == 20
-  expect served_with([Leave { from: 90, to: 101 }, Leave { from: 130, to: 140 }]) == 28
-  expect served_with([Leave { from: 105, to: none }]) == 5
+  expect served_with([Leave { from: 110, to: 110, line: 2 }]) == 29
+  expect served_with([Leave { from: 112, to: 119, line: 2 }, Leave { from: 110, to: 114, line: 3 }])
+    == 20
+  expect served_with([Leave { from: 90, to: 101, line: 2 }, Leave { from: 130, to: 140, line: 3 }])
+    == 28
+  expect served_with([Leave { from: 105, to: none, line: 2 }]) == 5
 }

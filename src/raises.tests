@@ -50,7 +50,10 @@ test "hours beyond a cap bring no raise" {
 }
 
 fn reached_with_leave(from: Str, to: Str?) -> Day? {
-  reached(Apprentice { ..ana(), leave: [Leave { from: day(from), to: to.map(text => day(text)) }] })
+  reached(Apprentice {
+    ..ana(),
+    leave: [Leave { from: day(from), to: to.map(text => day(text)), line: 2 }],
+  })
 }
 
 test "leave puts a raise off by a day for each day" {

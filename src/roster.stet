@@ -262,7 +262,11 @@ fn Roster.add_leave(edit self, rows: [Row<LeaveRow>]) {
       fail row.place.problem("the leave ends before {apprentice.name} started")
     }
 
-    apprentice.leave.push(Leave { from: from.day_number(), to: to.map(last => last.day_number()) })
+    apprentice.leave.push(Leave {
+      from: from.day_number(),
+      to: to.map(last => last.day_number()),
+      line: row.place.line,
+    })
   }
 }
 

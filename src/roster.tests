@@ -31,8 +31,8 @@ test "each record goes to its apprentice, however the name is capitalized" {
     work: [Work { day: day("2026-01-05"), category: 1, hours: 7.5 }],
     classes: [Class { day: day("2026-06-30"), hours: 3 }],
     leave: [
-      Leave { from: day("2026-02-01"), to: day("2026-02-01") },
-      Leave { from: day("2026-08-01"), to: none },
+      Leave { from: day("2026-02-01"), to: day("2026-02-01"), line: 2 },
+      Leave { from: day("2026-08-01"), to: none, line: 3 },
     ],
     paychecks: [
       Paycheck { from: day("2026-01-01"), to: day("2026-01-07"), amount: 150 },

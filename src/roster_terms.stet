@@ -218,9 +218,11 @@ spec fn has_classes(roster: Roster, rows: [Row<ClassRow>]) -> Bool {
 }
 
 spec fn leave_of(rows: [Row<LeaveRow>], key: Text) -> [Leave] {
-  rows
-    .filter(row => is_for(row.value.apprentice, key))
-    .map(row => Leave { from: row.value.from.day_number(), to: row.value.to?.day_number() })
+  rows.filter(row => is_for(row.value.apprentice, key)).map(row => Leave {
+    from: row.value.from.day_number(),
+    to: row.value.to?.day_number(),
+    line: row.place.line,
+  })
 }
 
 spec fn gained_leave(before: Roster, after: Roster, rows: [Row<LeaveRow>]) -> Bool {

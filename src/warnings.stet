@@ -1,22 +1,34 @@
 // Points out records that are accepted as they stand, but are likely to be a mistake.
 import printf
 import ./apprentice { Apprentice }
-import ./progress
-import ./units { date_text }
+import ./units { Day, date_text }
 
 // Returns the section that ends a report, which is empty if there's nothing to point out.
 pub fn warnings(apprentices: [Apprentice]) -> Text {
-  lines = apprentices.filter_map(apprentice => work_on_leave(apprentice))
-    + corrections_to_check(apprentices)
+  lines = leave_to_check(apprentices) + corrections_to_check(apprentices)
   if lines.is_empty() { return "" }
   "\nTo check\n{lines.map(line => printf.replace_control_chars(line)).join("\n")}\n"
 }
 
 // Leave whose end was never filled in would otherwise hold up every later raise unnoticed.
-fn work_on_leave(apprentice: Apprentice) -> Text? {
+fn leave_to_check(apprentices: [Apprentice]) -> List<Text> {
+  apprentices
+    .flat_map(apprentice => worked_leave(apprentice))
+    .sorted_by(found => found.line)
+    .map(
+      found => "{found.name} has work during the leave on line {found.line} of leave.csv, first on {date_text(found.first)}."
+    )
+}
+
+// A row of leave.csv that has work in it, and the first day of that work.
+data WorkedLeave { name: Text, line: Int, first: Day }
+
+fn worked_leave(apprentice: Apprentice) -> List<WorkedLeave> {
   days = apprentice.work.map(entry => entry.day)
-  first = try days.filter(day => progress.is_on_leave(apprentice.leave, day)).min()
-  "{apprentice.name} has work during leave, first on {date_text(first)}."
+  apprentice.leave.filter_map(leave => {
+    first = try days.filter(day => leave.covers(day)).min()
+    WorkedLeave { name: apprentice.name, line: leave.line, first }
+  })
 }
 
 // If a correction has the wrong date, the hours that it was meant to remove or replace are still
