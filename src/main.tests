@@ -443,6 +443,118 @@ test "a correction that adds an entry which can't be right stops the report" {
   expect complaint_about(files) == "corrections.csv, line 2: {complaint}"
 }
 
+test "a timesheet row that's added under a correction doesn't vanish without a word"
+    with scenarios {
+  warning = "Ben's correction on line 2 of corrections.csv replaces 2 timesheet rows."
+  with_example(() => {
+    add_row("corrections.csv", "Ben,2026-02-03,wiring,8,2026-03-20")
+    with_one_row = run_command(command).stdout
+    add_row("timesheets.csv", "Ben,2026-02-03,wiring,3")
+    expect run_command(command) == CommandResult { stdout: "{with_one_row}\nTo check\n{warning}\n" }
+  })
+}
+
+test "corrections that replace several rows are listed among the others" with scenarios {
+  timesheets = """
+    Ben,2026-02-03,wiring,3
+    Ben,2026-02-03,wiring,0
+    Ana,2026-02-16,wiring,0
+    Ana,2026-03-10,wiring,2
+    Ana,2026-03-10,wiring,2
+    ana,2026-03-10,Wiring,1
+    Anna,2026-03-11,wiring,2
+    Anna,2026-03-11,wiring,2
+    """
+
+  corrections = """
+    Ben,2026-02-03,wiring,6,2026-03-10
+    Ana,2026-03-10,wiring,0,2026-03-20
+    Cy,2026-02-04,wiring,2,2026-03-20
+    Ben,2026-02-03,wiring,8,2026-03-20
+    Ana,2026-02-16,wiring,7,2026-03-20
+    Anna,2026-03-11,wiring,0,2026-03-20
+    Ben,2026-02-04,wiring,0,2026-03-20
+    """
+
+  leave = """
+    Ben,2026-02-17,2026-02-17
+    Ana,2026-03-10,2026-03-11
+    Ana,2026-03-02,2026-03-02
+    Ben,2026-02-10,2026-02-10
+    """
+
+  on_everyone = """
+    Steps reached by 2026-04-03
+    Apprentice  Step   Rate  From
+    Ana         1     20.00  2026-01-05
+    Ana         2     22.00  2026-02-10
+    Ben         1     20.00  2026-01-05
+    Ben         2     22.00  2026-02-05
+    Cy          1     20.00  2026-02-02
+
+    Back pay
+    Apprentice    Earned  Wages paid  Back pay issued    Owed  Overpaid  Awaiting payroll
+    Ana         1,818.00    1,792.00             0.00   26.00      0.00             88.00
+    Ben         1,196.00    1,080.00            32.00   84.00      0.00              0.00
+    Cy            360.00      352.00             0.00    8.00      0.00              0.00
+    Total       3,374.00    3,224.00            32.00  118.00      0.00             88.00
+
+    To check
+    Ben has work during the leave on line 4 of leave.csv, first on 2026-02-17.
+    Ana has work during the leave on line 6 of leave.csv, first on 2026-03-02.
+    Ben has work during the leave on line 7 of leave.csv, first on 2026-02-10.
+    Ana's correction on line 3 of corrections.csv replaces 3 timesheet rows.
+    Cy's correction on line 4 of corrections.csv adds an entry that isn't on the timesheet.
+    Ben's correction on line 5 of corrections.csv replaces 2 timesheet rows.
+    Ben's correction on line 8 of corrections.csv has nothing to remove.
+
+    """
+
+  on_ben = """
+    Ben, started 2026-01-05, as of 2026-04-03
+
+    Step   Rate  From        Work hours met  Class hours met  Months met
+    1     20.00  2026-01-05  2026-01-05      2026-01-05       2026-01-05
+    2     22.00  2026-02-05  2026-02-03      2026-01-22       2026-02-05
+    3     25.00  not yet     22.00 to go     6.00 to go       34 days to go
+
+    Category           Worked    Cap  Counted
+    wiring              56.00  60.00    56.00
+    blueprint reading    2.00  30.00     2.00
+
+    Leave from  To
+    2026-02-10  2026-02-10
+    2026-02-17  2026-02-17
+
+    Pay from    To          Hours  Earned    Paid  Difference
+    2026-01-01  2026-01-31  32.00  640.00  640.00        0.00
+    2026-02-01  2026-02-28  26.00  556.00  440.00      116.00
+
+    Back pay on  Amount
+    2026-03-13    32.00
+
+    Earned           1,196.00
+    Wages paid       1,080.00
+    Back pay issued     32.00
+    Back pay owed       84.00
+
+    To check
+    Ben has work during the leave on line 4 of leave.csv, first on 2026-02-17.
+    Ben has work during the leave on line 7 of leave.csv, first on 2026-02-10.
+    Ben's correction on line 5 of corrections.csv replaces 2 timesheet rows.
+    Ben's correction on line 8 of corrections.csv has nothing to remove.
+
+    """
+
+  with_example(() => {
+    add_row("timesheets.csv", timesheets)
+    add_row("corrections.csv", corrections)
+    add_row("leave.csv", leave)
+    expect run_command(command) == CommandResult { stdout: on_everyone }
+    expect run_command("{command} --apprentice Ben") == CommandResult { stdout: on_ben }
+  })
+}
+
 // A row of the timesheet if `made` is 0, and otherwise a correction made on that day of March.
 data DrawnRow { name: Text, date: Text, category: Text, hours: Int, made: Int }
 
