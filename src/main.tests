@@ -563,7 +563,8 @@ fn DrawnRow.is_same_entry(self, other: DrawnRow) -> Bool {
 }
 
 // Draws the histories of a few entries, in a random order. Some have a wrong name, date or
-// category, and those end at 0 hours, so that the true timesheet has no mistake in it.
+// category, and those end at 0 hours, so that the true timesheet has no mistake in it. For the same
+// reason, only an entry that's corrected may have several timesheet rows.
 fn draw_rows(edit rng: Rng) -> List<DrawnRow> {
   var rows = List<DrawnRow>()
   for name in ["Ana", "Ben", "Anna"] {
@@ -576,6 +577,12 @@ fn draw_rows(edit rng: Rng) -> List<DrawnRow> {
         for made in 0..4 {
           if rng.below(2) > 0 { continue }
           history.push(DrawnRow { name, date, category, hours: [0, 5, 12][rng.below(3)], made })
+        }
+
+        if history.size > 1 and history[0].made == 0 {
+          for _ in 0..rng.below(4) {
+            history.insert(0, DrawnRow { ..history[0], hours: [-5, 0, 5, 12][rng.below(4)] })
+          }
         }
 
         is_possible = is_listed and date.starts_with("2026")
@@ -615,22 +622,27 @@ fn model_outcome(rows: [DrawnRow], only: Text?) -> Text {
     history = rows.filter(other => other.is_same_entry(row))
     is_stray = row.hours == 0 and history.all(other => other.made >= row.made)
     is_addition = row.hours > 0 and history.all(other => 0 < other.made <= row.made)
-    if not is_stray and not is_addition { continue }
+    replaced = history.count(other => other.made == 0 and other.hours > 0)
+    replaces_several =
+      replaced > 1 and row.name != "Anna" and history.all(other => other.made <= row.made)
+    if not is_stray and not is_addition and not replaces_several { continue }
 
     line = at + 2
     if row.name == "Anna" {
       return "corrections.csv, line {line}: ANNA isn't in apprentices.csv"
     }
 
-    if row.category == "wirng" {
+    if row.category == "wirng" and not replaces_several {
       return "corrections.csv, line {line}: WIRNG isn't in categories.csv"
     }
 
     if only is none or only == row.name {
       doubt = if is_stray {
         "has nothing to remove"
-      } else {
+      } else if is_addition {
         "adds an entry that isn't on the timesheet"
+      } else {
+        "replaces {replaced} timesheet rows"
       }
 
       to_check.add("{row.name}'s correction on line {line} of corrections.csv {doubt}.\n")
