@@ -23,6 +23,7 @@ None.
 13. My starting rate never moves the day that I reach a step.
 14. No hour of mine earns less than my step's rate in the table in force on that day.
 15. Every leave of mine that has work in it is pointed out.
+16. A correction that stands never replaces several of my timesheet rows with hours without a word.
 
 ## Other rules
 - There's no overtime, so every hour earns its day's rate. An overtime premium that's left in the pay
@@ -69,8 +70,11 @@ None.
 - A correction of 0 hours with nothing to remove is refused or pointed out even if a later correction
   replaces it. Its `date` is never refused, even if it's before the apprentice's start or after today.
 - A correction that adds an entry counts. It's pointed out even if it replaces an earlier correction.
-- The lines about corrections that have nothing to remove or add an entry follow all those about work
-  during leave, together in the order of corrections.csv. One apprentice's report shows only their own.
+- A correction of 0 hours that removes several rows is pointed out even if their category isn't listed,
+  or their date would be refused. Rows of negative hours aren't in its count.
+- The lines about corrections that have nothing to remove, add an entry or replace several rows follow
+  all those about work during leave, together in the order of corrections.csv. One apprentice's report
+  shows only their own lines under "To check".
 - A `corrected_on` after today is refused, whatever the correction's hours. Back pay counts whatever its
   date, even a future one.
 - A row of back_pay.csv with the same apprentice, date and amount as an earlier one is refused, whatever

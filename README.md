@@ -91,6 +91,15 @@ apprentice, date and category. It counts, but the report names its line under "T
 wrong date or category both the old hours and the new are paid. If it's right, add a timesheet row of
 0 hours for it, which confirms the entry and ends the reminder.
 
+A correction replaces all the timesheet rows for its apprentice, date and category, even one that's added
+later. If it stands, whatever its hours, and two or more of those rows have more than 0 hours, the report
+says so under "To check", unless the apprentice isn't listed:
+
+    Ben's correction on line 2 of corrections.csv replaces 2 timesheet rows.
+
+To mend that, merge the timesheet rows into one, and correct the entry to the true total. Merging alone
+ends the reminder, but the old correction's hours would still stand.
+
 Here a correction moves Ben's raise to February 5. He's owed 84.00 beyond the 32.00 that he's had,
 and nothing once that's issued:
 

@@ -33,6 +33,9 @@ pub data Apprentice {
 
   // The lines on which a correction adds an entry that isn't on the timesheet.
   addition_lines: List<Int> = [],
+
+  // The lines on which a correction replaces several timesheet rows, each with how many.
+  overwrite_lines: List<(Int, Int)> = [],
 }
 
 // The work may be in any order, since a correction moves its entry to the end of the list.

@@ -196,7 +196,6 @@ test "an entry that would be refused leaves no trace once it's corrected" with s
     ("Ana,2026-01-06,wiring,80", "Ana,2026-01-06,wiring,0"),
     ("Ana,2062-01-06,wiring,8", "Ana,2062-01-06,wiring,0"),
     ("Anna,2026-01-06,wirng,8", "Anna,2026-01-06,wirng,0"),
-    ("Ana,2026-01-05,wiring,8", "Ana,2026-01-05,wiring,8"),
   )
 
   with_example(() => {
@@ -205,6 +204,17 @@ test "an entry that would be refused leaves no trace once it's corrected" with s
     expect run_command(command).exit_code == 1
     add_row("corrections.csv", "{correction},2026-03-20")
     expect run_command(command) == right
+  })
+}
+
+test "a repeated row leaves just a reminder once it's corrected" with scenarios {
+  reminder = "Ana's correction on line 2 of corrections.csv replaces 2 timesheet rows."
+  with_example(() => {
+    right = run_command(command).stdout
+    add_row("timesheets.csv", "Ana,2026-01-05,wiring,8")
+    expect run_command(command).exit_code == 1
+    add_row("corrections.csv", "Ana,2026-01-05,wiring,8,2026-03-20")
+    expect run_command(command) == CommandResult { stdout: "{right}\nTo check\n{reminder}\n" }
   })
 }
 

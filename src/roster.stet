@@ -7,7 +7,7 @@ import unicode
 import ./apprentice { Apprentice, BackPay, Class, Leave, Paycheck, Work, have_same_records }
 import ./program { Category, Program, in_force }
 import ./sheets { Place, Problem, Row, Sheet, Sheets }
-import ./timesheets { Correction, Entry, Slot, Timesheets, cells_of, read_timesheets }
+import ./timesheets { Correction, Entry, Overwrite, Slot, Timesheets, cells_of, read_timesheets }
 import ./units { Amount, DailyHours, Day, Hours, Name, Rate, date_text, figure }
 
 // The apprentices are keyed by `unicode.name_key`, and are in the order of apprentices.csv.
@@ -144,6 +144,7 @@ fn Roster.add_timesheets(edit self, recorded: Timesheets, category_keys: [Text])
   @add_strays(recorded.strays, category_keys)
   @add_work(recorded.entries, category_keys)
   @note_additions(recorded.additions)
+  @note_overwrites(recorded.overwrites)
 }
 
 // A stray's date isn't checked. However wrong it is, the report only points the row out.
@@ -222,6 +223,16 @@ fn Roster.note_additions(edit self, additions: [Entry]) {
 
     edit apprentice = @named(added.slot.apprentice, added.place)
     apprentice.addition_lines.push(added.place.line)
+  }
+}
+
+// An unlisted name isn't refused here, since a correction of 0 hours may have removed its rows.
+fn Roster.note_overwrites(edit self, overwrites: [Overwrite]) {
+  for overwrite in overwrites {
+    key = unicode.name_key(overwrite.entry.slot.apprentice)
+    if edit @apprentices.get(key) is some(apprentice) {
+      apprentice.overwrite_lines.push((overwrite.entry.place.line, overwrite.row_count))
+    }
   }
 }
 

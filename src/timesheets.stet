@@ -17,10 +17,19 @@ pub data Entry { slot: Slot, hours: Hours, place: Place }
 // `entry` takes the place of whatever was in its slot. The names here are as they were typed.
 pub data Correction { entry: Entry, made: Day, apprentice: Text, category: Text }
 
-// An entry of no hours is the same as no entry, so those are left out of `entries`. Two kinds of
-// correction may well be mistyped: `strays` have 0 hours and nothing to remove, and `additions` are
-// the entries that have no timesheet row behind them.
-pub data Timesheets { entries: List<Entry>, strays: List<Correction>, additions: List<Entry> }
+// `entry` is from a correction that stands, and replaces `row_count` timesheet rows that have
+// hours.
+pub data Overwrite { entry: Entry, row_count: Int }
+
+// An entry of no hours is the same as no entry, so those are left out of `entries`. Three kinds of
+// correction may well be a mistake: `strays` have 0 hours and nothing to remove, `additions` are
+// the entries that have no timesheet row behind them, and `overwrites` replace two rows or more.
+pub data Timesheets {
+  entries: List<Entry>,
+  strays: List<Correction>,
+  additions: List<Entry>,
+  overwrites: List<Overwrite>,
+}
 
 data TimesheetRow is csv.Csv { apprentice: Name, date: Date, category: Name, hours: Hours }
 
@@ -98,6 +107,7 @@ pub fn read_timesheets(files: Sheets, today: Day) -> Timesheets {
     entries: corrected(entries, corrections).filter(entry => entry.hours != 0),
     strays: strays(unmatched),
     additions: additions(unmatched),
+    overwrites: overwrites(entries, corrections),
   }
 }
 
@@ -331,4 +341,21 @@ fn additions(corrections: [Correction]) -> List<Entry> {
   }
 
   corrected([], corrections).filter(entry => entry.hours > 0)
+}
+
+fn overwrites(entries: [Entry], corrections: [Correction]) -> List<Overwrite> {
+  latest = latest_by_slot(corrections)
+  var counts = Map<Slot, Int>()
+  for entry in entries {
+    if entry.hours > 0 and latest.has(entry.slot) { counts.increment(entry.slot) }
+  }
+
+  var found = List<Overwrite>()
+  for at, correction in latest {
+    if counts.get(at) is some(row_count) and row_count >= 2 {
+      found.push(Overwrite { entry: correction.entry, row_count })
+    }
+  }
+
+  found
 }

@@ -32,9 +32,9 @@ fn worked_leave(apprentice: Apprentice) -> List<WorkedLeave> {
 }
 
 // If a correction has the wrong date, the hours that it was meant to remove or replace are still
-// paid.
+// paid. If it replaces several rows, one may have been added since, and earns nothing.
 fn corrections_to_check(apprentices: [Apprentice]) -> List<Text> {
-  var doubts = List<(Int, Text, Str)>()
+  var doubts = List<(Int, Text, Text)>()
   for apprentice in apprentices {
     for line in apprentice.stray_lines {
       doubts.push((line, apprentice.name, "has nothing to remove"))
@@ -42,6 +42,10 @@ fn corrections_to_check(apprentices: [Apprentice]) -> List<Text> {
 
     for line in apprentice.addition_lines {
       doubts.push((line, apprentice.name, "adds an entry that isn't on the timesheet"))
+    }
+
+    for (line, row_count) in apprentice.overwrite_lines {
+      doubts.push((line, apprentice.name, "replaces {row_count} timesheet rows"))
     }
   }
 
