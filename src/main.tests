@@ -191,6 +191,55 @@ test "a correction moves a raise, and back pay that was issued is never owed aga
   })
 }
 
+test "a correction that's dated before its work stops the report, and isn't overruled"
+    with scenarios {
+  (corrections, complaint) = each(
+    (
+      "Ben,2026-02-03,wiring,8,2026-03-20\nBen,2026-02-03,wiring,4,2025-03-25",
+      "line 3: corrected_on: 2025-03-25 is before the row's date, 2026-02-03",
+    ),
+    (
+      "Ben,2026-02-03,wiring,0,2026-02-02\nBen,2026-02-03,wiring,8,2026-03-20",
+      "line 2: corrected_on: 2026-02-02 is before the row's date, 2026-02-03",
+    ),
+  )
+
+  with_example(() => {
+    add_row("corrections.csv", corrections)
+    expect run_command(command + each("", " --apprentice Ana"))
+      == refused("corrections.csv, {complaint}")
+  })
+}
+
+test "a correction may be made on the day of its work, or remove a row with a future date"
+    with scenarios {
+  expected = """
+    Steps reached by 2026-04-03
+    Apprentice  Step   Rate  From
+    Ana         1     20.00  2026-01-05
+    Ana         2     22.00  2026-02-10
+    Ben         1     20.00  2026-01-05
+    Ben         2     22.00  2026-02-05
+    Cy          1     20.00  2026-02-02
+
+    Back pay
+    Apprentice    Earned  Wages paid  Back pay issued    Owed  Overpaid  Awaiting payroll
+    Ana         1,840.00    1,792.00             0.00   48.00      0.00             88.00
+    Ben         1,196.00    1,080.00            32.00   84.00      0.00              0.00
+    Cy            320.00      352.00             0.00    0.00     32.00              0.00
+    Total       3,356.00    3,224.00            32.00  132.00     32.00             88.00
+
+    """
+
+  with_example(() => {
+    add_row("timesheets.csv", "Ben,2026-02-03,blueprint reading,4\nAna,2062-03-02,wiring,8")
+    add_row("corrections.csv", "Ben,2026-02-03,wiring,0,2026-02-03")
+    add_row("corrections.csv", "Ben,2026-02-03,blueprint reading,8,2026-02-03")
+    add_row("corrections.csv", "Ana,2062-03-02,wiring,0,2026-03-20")
+    expect run_command(command) == CommandResult { stdout: expected }
+  })
+}
+
 test "an entry that would be refused leaves no trace once it's corrected" with scenarios {
   (wrong, correction) = each(
     ("Ana,2026-01-06,wiring,80", "Ana,2026-01-06,wiring,0"),
