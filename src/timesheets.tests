@@ -1,3 +1,4 @@
+import random
 import ./helpers { day, sheets_with }
 
 fn read(timesheets: Str, corrections: Str) -> List<Text> {
@@ -45,4 +46,28 @@ test "a correction made after today is refused, whatever its hours" {
 
 test "a correction made today counts" {
   expect read(two_days, "Ana,2026-01-06,wiring,0,2026-04-03") == ["2026-01-05 wiring 8.00"]
+}
+
+fn refused_at(timesheets: Str, corrections: Str) -> Place? {
+  _ = read(timesheets, corrections) catch problem { return problem.place }
+  none
+}
+
+// Each correction is its hours and the day of March on which it was made, for work on March 5.
+test "a correction made before its work is refused, unless it has 0 hours and stands" (seed: u64) {
+  var rng = random.new(seed), days = [3, 4, 5, 6]
+  rng.shuffle(edit days)
+  history = days[..each(1..=3)].map(made => ([0, 0, 6, -6][rng.below(4)], made))
+  corrections =
+    history.map(((hours, made)) => "Ana,2026-03-05,wiring,{hours},2026-03-0{made}").join("\n")
+
+  timesheet = each("Ana,2026-03-05,wiring,8", "")
+  (true_hours, last) = history.max_by(((_, made)) => made) else panic("there's a correction")
+  if history.find_where(((hours, made)) => made < 5 and (hours, made) != (0, last)) is some(at) {
+    expect refused_at(timesheet, corrections) == Place { sheet: :corrections, line: at + 2 }
+  } else if true_hours == 0 {
+    expect read(timesheet, corrections) == []
+  } else {
+    expect read(timesheet, corrections) == ["2026-03-05 wiring {true_hours}.00"]
+  }
 }
