@@ -24,6 +24,7 @@ None.
 14. No hour of mine earns less than my step's rate in the table in force on that day.
 15. Every leave of mine that has work in it is pointed out.
 16. A correction that stands never replaces several of my timesheet rows with hours without a word.
+17. No correction is ever overruled because it's dated before the work that it corrects.
 
 ## Other rules
 - There's no overtime, so every hour earns its day's rate. An overtime premium that's left in the pay
@@ -66,9 +67,9 @@ None.
 - More than 24 hours of work, or of class, in a day is refused.
 - Timesheets are checked after corrections, so a correction also mends an entry that would be refused,
   as long as its cells can be read. A timesheet row of 0 hours is ignored, except as something for a
-  correction to remove or replace.
+  correction to remove or replace. A correction whose `corrected_on` is refused isn't mended by another.
 - A correction of 0 hours with nothing to remove is refused or pointed out even if a later correction
-  replaces it. Its `date` is never refused, even if it's before the apprentice's start or after today.
+  replaces it. Its `date` may be before the apprentice's start or, if the correction stands, after today.
 - A correction that adds an entry counts. It's pointed out even if it replaces an earlier correction.
 - A correction of 0 hours that removes several rows is pointed out even if their category isn't listed,
   or their date would be refused. Rows of negative hours aren't in its count.

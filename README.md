@@ -79,7 +79,12 @@ one day as their sum.
 **To correct a timesheet,** edit it, or keep the original and add a row to corrections.csv. That row
 replaces the hours for its apprentice, date and category, or adds them if there were none, and 0
 removes them. If an entry is corrected more than once, the latest `corrected_on` stands, and editing
-the timesheet doesn't override it. A `corrected_on` after today is refused.
+the timesheet doesn't override it.
+
+A `corrected_on` is refused if it's after today, or before its own row's `date`, even if another correction
+replaces that row. The same day is accepted. A correction of 0 hours that stands may be dated before its
+`date`, so that you can remove a timesheet row that was typed with a future date. A wrong `corrected_on`
+that falls from the day of the work through today goes unnoticed.
 
 A correction of 0 hours has nothing to remove if no timesheet row, and no correction with an earlier
 `corrected_on`, has its apprentice, date and category. If its apprentice or category isn't listed, it

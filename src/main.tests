@@ -621,6 +621,14 @@ fn DrawnRow.is_same_entry(self, other: DrawnRow) -> Bool {
   @name == other.name and @date == other.date and @category == other.category
 }
 
+fn DrawnRow.stands(self, rows: [DrawnRow]) -> Bool {
+  not rows.any(other => other.is_same_entry(self) and other.made > @made)
+}
+
+fn DrawnRow.is_too_early(self, rows: [DrawnRow]) -> Bool {
+  @made > 0 and "2026-03-0{@made}" < @date and not (@hours == 0 and @stands(rows))
+}
+
 // Draws the histories of a few entries, in a random order. Some have a wrong name, date or
 // category, and those end at 0 hours, so that the true timesheet has no mistake in it. For the same
 // reason, only an entry that's corrected may have several timesheet rows.
@@ -676,14 +684,19 @@ fn outcome(rows: [DrawnRow], only: Text?) -> Text {
 
 // Works out what `outcome` should be, without giving the program any corrections.
 fn model_outcome(rows: [DrawnRow], only: Text?) -> Text {
+  corrections = rows.filter(row => row.made > 0)
+  if corrections.find_where(row => row.is_too_early(rows)) is some(at) {
+    row = corrections[at]
+    return "corrections.csv, line {at + 2}: corrected_on: 2026-03-0{row.made} is before the row's date, {row.date}"
+  }
+
   var to_check = ""
-  for at, row in rows.filter(each_row => each_row.made > 0) {
+  for at, row in corrections {
     history = rows.filter(other => other.is_same_entry(row))
     is_stray = row.hours == 0 and history.all(other => other.made >= row.made)
     is_addition = row.hours > 0 and history.all(other => 0 < other.made <= row.made)
     replaced = history.count(other => other.made == 0 and other.hours > 0)
-    replaces_several =
-      replaced > 1 and row.name != "Anna" and history.all(other => other.made <= row.made)
+    replaces_several = replaced > 1 and row.name != "Anna" and row.stands(rows)
     if not is_stray and not is_addition and not replaces_several { continue }
 
     line = at + 2
@@ -709,7 +722,7 @@ fn model_outcome(rows: [DrawnRow], only: Text?) -> Text {
   }
 
   true_timesheet = rows
-    .filter(row => not rows.any(other => other.is_same_entry(row) and other.made > row.made))
+    .filter(row => row.stands(rows))
     .filter(row => row.hours > 0)
     .map(row => DrawnRow { ..row, made: 0 })
   right = outcome(true_timesheet, only)
@@ -724,7 +737,10 @@ fn model_outcome(rows: [DrawnRow], only: Text?) -> Text {
 
 test "corrections give the true report, and just the doubtful ones are pointed out" (seed: u64) {
   var rng = random.new(seed)
-  rows = draw_rows(edit rng)
+  drawn = draw_rows(edit rng)
+
+  // Most draws have a correction that's too early, whose refusal would hide all the rest.
+  rows = each(drawn, drawn.filter(row => not row.is_too_early(drawn)))
   readers: List<Text?> = [none, "Ana", "Ben"]
   for only in readers { expect outcome(rows, only) == model_outcome(rows, only) }
 }

@@ -204,7 +204,7 @@ fn timesheet_rows(person: Person, edit rng: Rng) -> List<(Sheet, Text)> {
 
       for _ in 0..rng.below(3) { rows.push((:timesheets, "{slot},{rng.below(40)}")) }
       made = min(day + 2, last_day)
-      if rng.below(2) == 0 {
+      if made > day and rng.below(2) == 0 {
         rows.push((:corrections, "{slot},{rng.below(40)},{date(made - 1)}"))
       }
 

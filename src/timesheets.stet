@@ -101,6 +101,12 @@ pub fn read_timesheets(files: Sheets, today: Day) -> Timesheets {
     fail future.entry.place.problem("corrected_on: {date_text(future.made)} is after today")
   }
 
+  if first_too_early(corrections) is some(early) {
+    fail early.entry.place.problem(
+      "corrected_on: {date_text(early.made)} is before the row's date, {early.entry.slot.date}"
+    )
+  }
+
   unmatched = without_a_row(entries, corrections)
   proof only_the_unmatched_matter(entries, corrections, unmatched)
   Timesheets {
@@ -261,6 +267,17 @@ fn latest_by_slot(corrections: [Correction]) -> Map<Slot, Correction> {
   }
 
   latest
+}
+
+// Finds a correction that's dated before its work, which an older one could overrule. One of 0
+// hours that stands is let be, since that's how a row with a future date is removed.
+fn first_too_early(corrections: [Correction]) -> Correction? {
+  latest = latest_by_slot(corrections)
+  corrections.first_where(correction => {
+    (entry, made) = (correction.entry, correction.made)
+    made < entry.slot.date.day_number()
+      and not (entry.hours == 0 and latest[entry.slot].made == made)
+  })
 }
 
 spec fn has_nothing_to_remove(
