@@ -110,10 +110,11 @@ pub fn read_timesheets(files: Sheets, today: Day) -> Timesheets {
   unmatched = without_a_row(entries, corrections)
   proof only_the_unmatched_matter(entries, corrections, unmatched)
   Timesheets {
+    // This is first so that `entries` can be freed as soon as they've been corrected.
+    overwrites: overwrites(entries, corrections),
     entries: corrected(entries, corrections).filter(entry => entry.hours != 0),
     strays: strays(unmatched),
     additions: additions(unmatched),
-    overwrites: overwrites(entries, corrections),
   }
 }
 
@@ -272,11 +273,13 @@ fn latest_by_slot(corrections: [Correction]) -> Map<Slot, Correction> {
 // Finds a correction that's dated before its work, which an older one could overrule. One of 0
 // hours that stands is let be, since that's how a row with a future date is removed.
 fn first_too_early(corrections: [Correction]) -> Correction? {
+  early =
+    corrections.filter(correction => correction.made < correction.entry.slot.date.day_number())
+  if early.is_empty() { return none }
+
   latest = latest_by_slot(corrections)
-  corrections.first_where(correction => {
-    (entry, made) = (correction.entry, correction.made)
-    made < entry.slot.date.day_number()
-      and not (entry.hours == 0 and latest[entry.slot].made == made)
+  early.first_where(correction => {
+    correction.entry.hours != 0 or correction.made < latest[correction.entry.slot].made
   })
 }
 
