@@ -234,7 +234,12 @@ but don't promise that the command gives a report.
   listed, and is otherwise marked for "To check". That none is marked by mistake is only tested.
 - Every correction that adds an entry stops the report or is marked for its apprentice's "To check", and
   no other is marked as adding one.
-- No correction with a `corrected_on` after today is accepted.
+- Every correction that stands and replaces two or more timesheet rows of more than 0 hours is marked, with
+  their count, for the "To check" of its apprentice, if they're listed. No other is marked as doing that.
+- Every leave with corrected work in it is found for "To check", with its line and its first day of work,
+  and no other leave is. Gathering those for everyone, in order, and printing them is only tested.
+- No correction with a `corrected_on` after today is accepted. Nor is one with a `corrected_on` before its
+  `date`, unless it has 0 hours and stands. So none that's dated before its work is ever overruled.
 
 **Proved, about the dates and amounts:**
 - An apprentice reaches a step on the first day that their capped work hours, classroom hours and months
@@ -273,16 +278,17 @@ but don't promise that the command gives a report.
   spellings of every heading in every file, and check that each is read, and that a second is refused.
 - The refusals that aren't listed above. They include repeated back pay, leave that ends before the
   start, and a wage table that's out of order, lists other steps or lowers a rate.
-- That valid records are accepted, such as a starting rate equal to the first step's. That's proved only
-  for the corrected timesheet.
+- That valid records are accepted, such as a starting rate equal to the first step's, or a correction made
+  on the day of its work. That's proved only for the corrected timesheet.
 - The command's options and exit codes, and handing the records that were read to the calculation.
 - Printing the reports. That includes the totals, what's "to go", the table of categories, the date of
   the requirements' table, the lines under "To check", and listing each rate change once and in order.
 
 Two tests give the program faulty, shuffled timesheets with their corrections, and compare the report
 on everyone, and each apprentice's own, with a day-by-day model of the true ones, both with dated tables
-and without. Another draws corrections with wrong names and dates, and checks the whole report or
-refusal. A script runs four years of full-time records for 200 apprentices, with one table, then
+and without. A third does that for the lines about work during leave. Another draws corrections with
+wrong names and dates, and over repeated timesheet rows, and checks the whole report or refusal.
+A script runs four years of full-time records for 200 apprentices, with one table, then
 with a new one every June, and then with starting rates too. Each run takes about a second.
 
 **Checked on every run:** that no sum overflows, and that the records handed to the calculation are in

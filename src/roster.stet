@@ -56,6 +56,10 @@ pub fn read_roster(files: Sheets, program: Program, today: Day) -> Roster {
     has_additions(result, read_timesheets(files, today).additions)
   }
 
+  claim if succeeds {
+    has_overwrites(result, read_timesheets(files, today).overwrites)
+  }
+
   claim if succeeds { has_classes(result, class_rows(files)) }
   claim if succeeds { has_leave(result, leave_rows(files)) }
   claim if succeeds { has_paychecks(result, pay_rows(files)) }
@@ -228,7 +232,11 @@ fn Roster.note_additions(edit self, additions: [Entry]) {
 
 // An unlisted name isn't refused here, since a correction of 0 hours may have removed its rows.
 fn Roster.note_overwrites(edit self, overwrites: [Overwrite]) {
-  for overwrite in overwrites {
+  claim gained_overwrites(old self, self, overwrites)
+
+  for done, overwrite in overwrites {
+    invariant gained_overwrites(old self, self, overwrites[..done])
+
     key = unicode.name_key(overwrite.entry.slot.apprentice)
     if edit @apprentices.get(key) is some(apprentice) {
       apprentice.overwrite_lines.push((overwrite.entry.place.line, overwrite.row_count))

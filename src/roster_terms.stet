@@ -147,6 +147,25 @@ spec fn has_additions(roster: Roster, additions: [Entry]) -> Bool {
   every key, listed in roster.apprentices { listed.addition_lines == lines_of(additions, key) }
 }
 
+spec fn overwrites_of(overwrites: [Overwrite], key: Text) -> [(Int, Int)] {
+  overwrites
+    .filter(overwrite => is_for(overwrite.entry.slot.apprentice, key))
+    .map(overwrite => (overwrite.entry.place.line, overwrite.row_count))
+}
+
+spec fn gained_overwrites(before: Roster, after: Roster, overwrites: [Overwrite]) -> Bool {
+  has_each_changed(before, after, (key, was, now) => {
+    now == Apprentice { ..was, overwrite_lines: now.overwrite_lines }
+      and now.overwrite_lines == was.overwrite_lines + overwrites_of(overwrites, key)
+  })
+}
+
+spec fn has_overwrites(roster: Roster, overwrites: [Overwrite]) -> Bool {
+  every key, listed in roster.apprentices {
+    listed.overwrite_lines == overwrites_of(overwrites, key)
+  }
+}
+
 spec fn gained_timesheets(
   before: Roster,
   after: Roster,
@@ -160,8 +179,10 @@ spec fn gained_timesheets(
         work: now.work,
         stray_lines: now.stray_lines,
         addition_lines: now.addition_lines,
+        overwrite_lines: now.overwrite_lines,
       }
         and now.addition_lines == was.addition_lines + lines_of(recorded.additions, key)
+        and now.overwrite_lines == was.overwrite_lines + overwrites_of(recorded.overwrites, key)
         and every work: Work {
           now.work.count_of(work)
             == was.work.count_of(work) + times_entered(recorded.entries, key, work, category_keys)
@@ -195,6 +216,7 @@ spec fn kept_timesheets(before: Roster, after: Roster) -> Bool {
       and now.work == was.work
       and now.stray_lines == was.stray_lines
       and now.addition_lines == was.addition_lines
+      and now.overwrite_lines == was.overwrite_lines
   })
 }
 

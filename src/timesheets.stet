@@ -90,9 +90,32 @@ pub fn read_timesheets(files: Sheets, today: Day) -> Timesheets {
     }
   }
 
+  claim if succeeds {
+    are_overwrites(result.overwrites, read_entries(files), read_corrections(files))
+  }
+
+  // Where a slot has several rows with hours, none of them is dropped unnoticed.
+  claim if succeeds {
+    every row in read_entries(files) {
+      if row.hours > 0 and rows_with_hours(read_entries(files), row.slot) >= 2 {
+        result.entries.has(row)
+          or any overwrite in result.overwrites { overwrite.entry.slot == row.slot }
+      }
+    }
+  }
+
   // No correction can override one that's made after today, as one typed with the year 2062 would.
   claim if succeeds {
     every correction in read_corrections(files) { correction.made <= today }
+  }
+
+  // No correction loses to another while it's dated before its work, and no such one gives hours.
+  claim if succeeds {
+    every correction in read_corrections(files) {
+      if correction.made < time.epoch_day(correction.entry.slot.date) {
+        is_latest(read_corrections(files), correction) and correction.entry.hours == 0
+      }
+    }
   }
 
   entries = read_entries(files)
@@ -270,9 +293,20 @@ fn latest_by_slot(corrections: [Correction]) -> Map<Slot, Correction> {
   latest
 }
 
+spec fn is_too_early(corrections: [Correction], correction: Correction) -> Bool {
+  correction.made < time.epoch_day(correction.entry.slot.date)
+    and not (correction.entry.hours == 0 and is_latest(corrections, correction))
+}
+
 // Finds a correction that's dated before its work, which an older one could overrule. One of 0
 // hours that stands is let be, since that's how a row with a future date is removed.
 fn first_too_early(corrections: [Correction]) -> Correction? {
+  claim if result is some(found) {
+    corrections.has(found) and is_too_early(corrections, found)
+  } else {
+    every correction in corrections { not is_too_early(corrections, correction) }
+  }
+
   early =
     corrections.filter(correction => correction.made < correction.entry.slot.date.day_number())
   if early.is_empty() { return none }
@@ -363,10 +397,37 @@ fn additions(corrections: [Correction]) -> List<Entry> {
   corrected([], corrections).filter(entry => entry.hours > 0)
 }
 
+spec fn rows_with_hours(entries: [Entry], at: Slot) -> Int {
+  entries.count(entry => entry.slot == at and entry.hours > 0)
+}
+
+// Whether `found` has each correction that stands and replaces several rows with hours, with their
+// count, and no other.
+spec fn are_overwrites(found: [Overwrite], entries: [Entry], corrections: [Correction]) -> Bool {
+  (every correction in corrections {
+    if is_latest(corrections, correction) and rows_with_hours(entries, correction.entry.slot) >= 2 {
+      any overwrite in found { overwrite.entry == correction.entry }
+    }
+  })
+    and every overwrite in found {
+      overwrite.row_count == rows_with_hours(entries, overwrite.entry.slot)
+        and overwrite.row_count >= 2
+        and any correction in corrections {
+          correction.entry == overwrite.entry and is_latest(corrections, correction)
+        }
+    }
+}
+
 fn overwrites(entries: [Entry], corrections: [Correction]) -> List<Overwrite> {
+  claim if has_no_ties(corrections) { are_overwrites(result, entries, corrections) }
+
   latest = latest_by_slot(corrections)
   var counts = Map<Slot, Int>()
-  for entry in entries {
+  for done, entry in entries {
+    invariant every at, _ in latest {
+      (counts.get(at) else 0) == rows_with_hours(entries[..done], at)
+    }
+
     if entry.hours > 0 and latest.has(entry.slot) { counts.increment(entry.slot) }
   }
 

@@ -1,6 +1,7 @@
 // Points out records that are accepted as they stand, but are likely to be a mistake.
 import printf
-import ./apprentice { Apprentice }
+import ./apprentice { Apprentice, Leave }
+import ./progress { is_leave }
 import ./units { Day, date_text }
 
 // Returns the section that ends a report, which is empty if there's nothing to point out.
@@ -23,7 +24,28 @@ fn leave_to_check(apprentices: [Apprentice]) -> List<Text> {
 // A row of leave.csv that has work in it, and the first day of that work.
 data WorkedLeave { name: Text, line: Int, first: Day }
 
+spec fn describes(found: WorkedLeave, apprentice: Apprentice, leave: Leave) -> Bool {
+  found.name == apprentice.name
+    and found.line == leave.line
+    and is_leave([leave], found.first)
+    and (any entry in apprentice.work { entry.day == found.first })
+    and every entry in apprentice.work {
+      if is_leave([leave], entry.day) { found.first <= entry.day }
+    }
+}
+
 fn worked_leave(apprentice: Apprentice) -> List<WorkedLeave> {
+  // No leave with work in it is missed, whatever other leave there is, and nothing else is found.
+  claim every leave in apprentice.leave {
+    if any entry in apprentice.work { is_leave([leave], entry.day) } {
+      any found in result { describes(found, apprentice, leave) }
+    }
+  }
+
+  claim every found in result {
+    any leave in apprentice.leave { describes(found, apprentice, leave) }
+  }
+
   days = apprentice.work.map(entry => entry.day)
   apprentice.leave.filter_map(leave => {
     first = try days.filter(day => leave.covers(day)).min()
