@@ -75,6 +75,9 @@ pub fn read_roster(files: Sheets, program: Program, today: Day) -> Roster {
   var roster = Roster { apprentices: Map(), today }
   roster.add_apprentices(apprentice_rows(files), program)
   roster.add_timesheets(read_timesheets(files, today), keys_of(program.categories))
+
+  // The work is complete here, and the other records leave it alone.
+  prove has_work(roster, read_timesheets(files, today).entries, keys_of(program.categories))
   roster.add_other_records(files)
   roster
 }
