@@ -289,7 +289,8 @@ on everyone, and each apprentice's own, with a day-by-day model of the true ones
 and without. A third does that for the lines about work during leave. Another draws corrections with
 wrong names and dates, and over repeated timesheet rows, and checks the whole report or refusal.
 A script runs four years of full-time records for 200 apprentices, with one table, then
-with a new one every June, and then with starting rates too. Each run takes about a second.
+with a new one every June, then with starting rates too, and then with 83,200 lines to check. Each run
+takes a few seconds.
 
 **Checked on every run:** that no sum overflows, and that the records handed to the calculation are in
 the range and order that it needs. That includes the tables' dates rising, and no step paying less than

@@ -3,7 +3,8 @@
 
 An argument sets how many. Each has the same history, whose dates and amounts follow from the
 constants below, and payroll has paid them all the first step's rate throughout. A second run has a new
-wage table every June, and wages that were paid correctly. In a third, they were hired above scale.
+wage table every June, and wages that were paid correctly. In a third, they were hired above scale. In a
+fourth, every week has a leave and a correction to check.
 """
 import os
 import subprocess
@@ -106,3 +107,16 @@ assert lines[2:2 + COUNT * STEPS] == [
     [name, str(step + 1), money(max(2300, cents(step, day))), str(day)]
     for name in names for step, day in enumerate([START] + raises)]
 assert lines[-1] == ["Total"] + [money(amount * COUNT) for amount in amounts], lines[-1]
+
+# Each Monday's correction replaces a second row too, and each Friday was worked during leave.
+with open("timesheets.csv", "a") as file:
+    file.writelines(f"{name},{monday},c0,1\n" for monday in mondays for name in names)
+fridays = [(name, friday) for friday in workdays[4::5] for name in names]
+write("leave", "apprentice,from,to", (f"{name},{friday},{friday}" for name, friday in fridays))
+
+lines = [" ".join(words) for words in report()]
+assert lines[lines.index("To check") + 1:] == [
+    f"{name} has work during the leave on line {line} of leave.csv first on {friday}."
+    for line, (name, friday) in enumerate(fridays, 2)] + [
+    f"{name}'s correction on line {line} of corrections.csv replaces 2 timesheet rows."
+    for line, name in enumerate(names * WEEKS, 2)]
