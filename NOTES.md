@@ -67,7 +67,7 @@ None.
 - More than 24 hours of work, or of class, in a day is refused.
 - Timesheets are checked after corrections, so a correction also mends an entry that would be refused,
   as long as its cells can be read. A timesheet row of 0 hours is ignored, except as something for a
-  correction to remove or replace. A correction whose `corrected_on` is refused isn't mended by another.
+  correction to remove or replace.
 - A correction of 0 hours with nothing to remove is refused or pointed out even if a later correction
   replaces it. Its `date` may be before the apprentice's start or, if the correction stands, after today.
 - A correction that adds an entry counts. It's pointed out even if it replaces an earlier correction.

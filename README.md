@@ -82,9 +82,9 @@ removes them. If an entry is corrected more than once, the latest `corrected_on`
 the timesheet doesn't override it.
 
 A `corrected_on` is refused if it's after today, or before its own row's `date`, even if another correction
-replaces that row. The same day is accepted. A correction of 0 hours that stands may be dated before its
-`date`, so that you can remove a timesheet row that was typed with a future date. A wrong `corrected_on`
-that falls from the day of the work through today goes unnoticed.
+replaces that row, so mend or delete the row itself. The same day is accepted. A correction of 0 hours that
+stands may be dated before its `date`, so that you can remove a timesheet row that was typed with a future
+date. A wrong `corrected_on` that falls from the day of the work through today goes unnoticed.
 
 A correction of 0 hours has nothing to remove if no timesheet row, and no correction with an earlier
 `corrected_on`, has its apprentice, date and category. If its apprentice or category isn't listed, it

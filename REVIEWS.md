@@ -1,5 +1,8 @@
 # Reviews
 
+The owner has since settled gaps 1, 2, 3, 10, 11 and 13, as README.md now describes. The others stay as
+they are.
+
 ## 2027-01-06, at 2083bc4: no bug found
 
 ### What I tried, on the built program
