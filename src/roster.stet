@@ -162,12 +162,7 @@ fn Roster.add_strays(edit self, strays: [Correction], category_keys: [Text]) {
     (old self).find(stray.apprentice) is not none and category_keys.has(stray.entry.slot.category)
   }
 
-  claim if succeeds {
-    every stray in strays {
-      @find(stray.apprentice) is some(owner) and owner.stray_lines.has(stray.entry.place.line)
-    }
-  }
-
+  claim if succeeds { has_strays(self, strays, category_keys) }
   claim if succeeds { gained_only_strays(old self, self) }
 
   for stray in strays {
