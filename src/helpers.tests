@@ -25,3 +25,10 @@ pub fn sheets_with(rows: [(Sheet, Text)]) -> Sheets {
   for (sheet, row) in rows { files.get_or_insert(sheet, "").add("{row}\n") }
   files
 }
+
+// The same, but `text` is the whole of one sheet, headings and all.
+pub fn sheets_with_file(sheet: Sheet, text: Str, rows: [(Sheet, Text)]) -> Sheets {
+  var files = sheets_with(rows)
+  files[sheet] = text
+  files
+}

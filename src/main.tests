@@ -1,12 +1,16 @@
-// These tests run the real main on a simulated machine, which has a copy of example/.
+// Tests of the whole command. One that's `with scenarios` runs the real main on a simulated
+// machine, and the others hand their files straight to `report`.
 import random { Rng }
 import server/scenarios { CommandResult, read_file, run_command, write_file }
-import ./helpers { day, sheets_with }
+import ./helpers { day, sheets_with, sheets_with_file }
 
 const example = embed "../example/"
 
+fn with_machine(scene: fn()) { scenarios.run(main, autostart: false, scene) }
+
+// The machine has a copy of example/, which `command` reports on.
 fn with_example(scene: fn()) {
-  scenarios.run(main, autostart: false, () => {
+  with_machine(() => {
     for (name, bytes) in example { write_file("example/{name}", bytes) }
     scene()
   })
@@ -18,6 +22,49 @@ fn add_row(file: Str, row: Str) {
 }
 
 const command = "example --today 2026-04-03"
+
+// Saves `files` in a folder on the machine, and runs the command on that.
+fn run_on(files: Sheets, options: Str = "") -> CommandResult {
+  for sheet, text in files { write_file("records/{sheet.file_name()}", text) }
+  run_command("records --today 2026-04-03{options}")
+}
+
+fn refused(complaint: Str) -> CommandResult {
+  CommandResult { exit_code: 1, stderr: "wagestep: {complaint}\n" }
+}
+
+fn report_on(files: Sheets, only: Text? = none) -> Text { report(files, only, day("2026-04-03")) }
+
+// Returns the complaint about the files, or "accepted".
+fn complaint_about(files: Sheets) -> Text {
+  _ = report_on(files) catch sheets.Problem(problem) { return "{problem}" }
+  "accepted"
+}
+
+const small_program: List<(Sheet, Text)> = [
+  (:wage_table, "1,20.00,0,0,0\n2,22.00,24,0,0"),
+  (:categories, "wiring,60\nconduit,30"),
+  (:apprentices, "Ana,2026-01-05\nBen,2026-01-05"),
+  (:pay, "Ana,2026-01-01,2026-01-31,480.00\nBen,2026-01-01,2026-01-31,160.00"),
+]
+
+// For each file, a row that could be added to `small_program`.
+const good_rows: List<(Sheet, Text)> = [
+  (:wage_table, "3,25.00,30,2,1"),
+  (:categories, "safety,10"),
+  (:apprentices, "Cy,2026-01-05"),
+  (:timesheets, "Ana,2026-01-05,wiring,8"),
+  (:corrections, "Ana,2026-01-06,wiring,6,2026-03-01"),
+  (:classes, "Ana,2026-01-05,3"),
+  (:leave, "Ana,2026-02-02,2026-02-06"),
+  (:pay, "Ana,2026-02-01,2026-02-28,100.00"),
+  (:back_pay, "Ana,2026-03-01,16.00"),
+]
+
+// Returns the complaint about `small_program` with `text` as one of its files, or "accepted".
+fn complaint_about_file(sheet: Sheet, text: Str) -> Text {
+  complaint_about(sheets_with_file(sheet, text, small_program))
+}
 
 test "the example's raises and back pay" with scenarios {
   expected = """
@@ -277,29 +324,18 @@ test "a mistyped correction of 0 hours stops the report, so no day is paid twice
     add_row("corrections.csv", "{old_entry},0,2026-03-01")
     add_row("corrections.csv", "Ana,2026-02-10,blueprint reading,8,2026-03-01")
     expect run_command(command + each("", " --apprentice Ben"))
-      == CommandResult { exit_code: 1, stderr: "wagestep: corrections.csv, line 2: {complaint}\n" }
+      == refused("corrections.csv, line 2: {complaint}")
   })
 }
 
-const small_program: List<(Sheet, Text)> = [
-  (:wage_table, "1,20.00,0,0,0\n2,22.00,24,0,0"),
-  (:categories, "wiring,60\nconduit,30"),
-  (:apprentices, "Ana,2026-01-05\nBen,2026-01-05"),
-  (:pay, "Ana,2026-01-01,2026-01-31,480.00\nBen,2026-01-01,2026-01-31,160.00"),
-]
-
-// Runs the command on a small program in which Ana has just reached step 2, with `rows` added.
-fn run_small(rows: [(Sheet, Text)], options: Str = "") -> CommandResult {
+// A small program in which Ana has just reached step 2, with `rows` added.
+fn small_records(rows: [(Sheet, Text)]) -> Sheets {
   work: List<(Sheet, Text)> = [
     (:timesheets, "Ana,2026-01-05,wiring,8\nAna,2026-01-06,wiring,8\nAna,2026-01-07,wiring,8"),
     (:timesheets, "Ben,2026-01-05,conduit,8"),
   ]
 
-  for sheet, text in sheets_with(small_program + work + rows) {
-    write_file("records/{sheet.file_name()}", text)
-  }
-
-  run_command("records --today 2026-04-03{options}")
+  sheets_with(small_program + work + rows)
 }
 
 const small_report = """
@@ -320,8 +356,8 @@ const small_report = """
 test "a correction of 0 hours with a wrong date is pointed out" with scenarios {
   date = each("2026-01-08", "2025-01-07", "2062-01-07")
   warning = "Ana's correction on line 2 of corrections.csv has nothing to remove."
-  scenarios.run(main, autostart: false, () => {
-    expect run_small([(:corrections, "ANA,{date},wiring,0,2026-03-01")])
+  with_machine(() => {
+    expect run_on(small_records([(:corrections, "ANA,{date},wiring,0,2026-03-01")]))
       == CommandResult { stdout: "{small_report}\nTo check\n{warning}\n" }
   })
 }
@@ -341,17 +377,17 @@ test "a correction of 0 hours removes a misspelled row or earlier correction" wi
 
     """
 
-  scenarios.run(main, autostart: false, () => {
-    expect run_small([
+  with_machine(() => {
+    expect run_on(small_records([
       (:timesheets, "Anna,2026-01-08,wirng,8"),
       (:corrections, "Anna,2026-01-08,wirng,0,2026-03-01"),
-    ]) == CommandResult { stdout: small_report }
+    ])) == CommandResult { stdout: small_report }
 
-    expect run_small([
+    expect run_on(small_records([
       (:corrections, "Ana,2026-01-08,wirng,0,2026-03-02"),
       (:corrections, "Ana,2026-01-08,wirng,8,2026-03-01"),
       (:corrections, "Ana,2026-01-07,wiring,0,2026-03-01"),
-    ]) == CommandResult { stdout: without_anas_third_day }
+    ])) == CommandResult { stdout: without_anas_third_day }
   })
 }
 
@@ -407,9 +443,9 @@ test "corrections to check follow work during leave, in their file's order" with
 
     """
 
-  scenarios.run(main, autostart: false, () => {
-    expect run_small(rows) == CommandResult { stdout: on_everyone }
-    expect run_small(rows, " --apprentice ana") == CommandResult { stdout: on_ana }
+  with_machine(() => {
+    expect run_on(small_records(rows)) == CommandResult { stdout: on_everyone }
+    expect run_on(small_records(rows), " --apprentice ana") == CommandResult { stdout: on_ana }
   })
 }
 
@@ -471,9 +507,9 @@ test "corrections that add an entry are listed among those with nothing to remov
 
     """
 
-  scenarios.run(main, autostart: false, () => {
-    expect run_small(rows) == CommandResult { stdout: on_everyone }
-    expect run_small(rows, " --apprentice Ana") == CommandResult { stdout: on_ana }
+  with_machine(() => {
+    expect run_on(small_records(rows)) == CommandResult { stdout: on_everyone }
+    expect run_on(small_records(rows), " --apprentice Ana") == CommandResult { stdout: on_ana }
   })
 }
 
@@ -677,9 +713,7 @@ fn outcome(rows: [DrawnRow], only: Text?) -> Text {
     )
   }
 
-  report(sheets_with(records), only, day("2026-04-03")) catch sheets.Problem(problem) {
-    "{problem}"
-  }
+  report_on(sheets_with(records), only) catch sheets.Problem(problem) { "{problem}" }
 }
 
 // Works out what `outcome` should be, without giving the program any corrections.
@@ -748,30 +782,8 @@ test "corrections give the true report, and just the doubtful ones are pointed o
 test "a mistake in the records stops the report" with scenarios {
   with_example(() => {
     add_row("back_pay.csv", "Anna,2026-04-01,48.00")
-    expect run_command(command) == CommandResult {
-      exit_code: 1,
-      stderr: "wagestep: back_pay.csv, line 3: Anna isn't in apprentices.csv\n",
-    }
+    expect run_command(command) == refused("back_pay.csv, line 3: Anna isn't in apprentices.csv")
   })
-}
-
-// For each file, a row that could be added to `small_program`.
-const good_rows: List<(Sheet, Text)> = [
-  (:wage_table, "3,25.00,30,2,1"),
-  (:categories, "safety,10"),
-  (:apprentices, "Cy,2026-01-05"),
-  (:timesheets, "Ana,2026-01-05,wiring,8"),
-  (:corrections, "Ana,2026-01-06,wiring,6,2026-03-01"),
-  (:classes, "Ana,2026-01-05,3"),
-  (:leave, "Ana,2026-02-02,2026-02-06"),
-  (:pay, "Ana,2026-02-01,2026-02-28,100.00"),
-  (:back_pay, "Ana,2026-03-01,16.00"),
-]
-
-// Returns the complaint about the files, or "accepted".
-fn complaint_about(files: Sheets) -> Text {
-  _ = report(files, none, day("2026-04-03")) catch sheets.Problem(problem) { return "{problem}" }
-  "accepted"
 }
 
 // What a spreadsheet or a hurried typist might put in a column, but which has no one meaning.
@@ -824,10 +836,6 @@ test "a heading that's missing or repeated stops the report, even in a file with
     files[sheet] = "{headings}, {column.upper_ascii()}"
     expect complaint_about(files) == "{sheet.file_name()}, line 1: two columns have the same name"
   }
-}
-
-fn refused(complaint: Str) -> CommandResult {
-  CommandResult { exit_code: 1, stderr: "wagestep: {complaint}\n" }
 }
 
 const open_quote = "a quote isn't closed on this line, and a cell can't have a line break in it"
@@ -913,19 +921,12 @@ test "an amount or a cap with thousands commas counts in full or stops the repor
   notes = List.filled_by(number.count(","), at => ",note {at}").join("")
   var files = sheets_with([(:wage_table, "1,20,0,0,0"), (:apprentices, "Ana,2026-01-05")])
   files[sheet] = "{files[sheet].trim()}{notes}\n{cells},{number}\n"
-  shown = report(files, "Ana", day("2026-04-03")) catch sheets.Problem(problem) {
+  shown = report_on(files, "Ana") catch sheets.Problem(problem) {
     expect problem.place == sheets.Place { sheet, line: 2 }
     return
   }
 
   expect shown.contains(" {number.trim().trim_prefix("+")}")
-}
-
-// Returns the complaint about `small_program` with `text` as one of its files, or "accepted".
-fn complaint_about_file(sheet: Sheet, text: Str) -> Text {
-  var files = sheets_with(small_program)
-  files[sheet] = text
-  complaint_about(files)
 }
 
 test "an amount or a cap is refused only if the extra cell after it could be the rest of it" {
@@ -961,10 +962,7 @@ test "back pay that's added to the line of headings stops the report" with scena
     expect run_command(command).exit_code == 0
 
     add_row("back_pay.csv", "Ana,2026-04-01,48.00,by check")
-    expect run_command(command) == CommandResult {
-      exit_code: 1,
-      stderr: "wagestep: back_pay.csv, line 1: a row has run into the headings\n",
-    }
+    expect run_command(command) == refused("back_pay.csv, line 1: a row has run into the headings")
   })
 }
 
@@ -1014,12 +1012,12 @@ test "records that only come near being refused or pointed out all count" {
   var files = sheets_with(small_program + added)
   files[:timesheets] = timesheets
   files[:back_pay] = back_pay
-  expect report(files, none, day("2026-04-03")) == expected
+  expect report_on(files) == expected
 }
 
 test "no file is optional, and one that isn't UTF-8 isn't guessed at" with scenarios {
   file = each(Sheet.all).file_name()
-  scenarios.run(main, autostart: false, () => {
+  with_machine(() => {
     for (name, bytes) in example {
       if name != file { write_file("example/{name}", bytes) }
     }
@@ -1079,11 +1077,11 @@ const four_apprentices: List<(Sheet, Text)> = [
   (:pay, "Cy,2026-02-01,2026-02-28,336.00\nCy,2026-03-01,2026-03-31,168.00"),
 ]
 
-fn run_dated(wage_table: Str, rows: [(Sheet, Text)], options: Str = "") -> CommandResult {
-  var files = sheets_with(rows)
-  files[:wage_table] = wage_table
-  for sheet, text in files { write_file("records/{sheet.file_name()}", text) }
-  run_command("records --today 2026-04-03{options}")
+fn dated_records(
+  wage_table: Str = four_tables,
+  rows: [(Sheet, Text)] = four_apprentices,
+) -> Sheets {
+  sheets_with_file(:wage_table, wage_table, rows)
 }
 
 test "a statement names the table of its requirements, and lists each run at one rate"
@@ -1122,9 +1120,8 @@ test "a statement names the table of its requirements, and lists each run at one
 
     """
 
-  scenarios.run(main, autostart: false, () => {
-    expect run_dated(four_tables, four_apprentices, " --apprentice Ana")
-      == CommandResult { stdout: expected }
+  with_machine(() => {
+    expect run_on(dated_records(), " --apprentice Ana") == CommandResult { stdout: expected }
   })
 }
 
@@ -1156,9 +1153,8 @@ test "one who starts on a table's date has its requirements" with scenarios {
 
     """
 
-  scenarios.run(main, autostart: false, () => {
-    expect run_dated(four_tables, four_apprentices, " --apprentice Cy")
-      == CommandResult { stdout: expected }
+  with_machine(() => {
+    expect run_on(dated_records(), " --apprentice Cy") == CommandResult { stdout: expected }
   })
 }
 
@@ -1182,9 +1178,8 @@ test "one who hasn't started has the table of their start, and no runs" with sce
 
     """
 
-  scenarios.run(main, autostart: false, () => {
-    expect run_dated(four_tables, four_apprentices, " --apprentice Di")
-      == CommandResult { stdout: expected }
+  with_machine(() => {
+    expect run_on(dated_records(), " --apprentice Di") == CommandResult { stdout: expected }
   })
 }
 
@@ -1207,12 +1202,9 @@ test "tables that don't fit each other or a start stop the report" with scenario
     ),
   )
 
-  scenarios.run(main, autostart: false, () => {
-    expect run_dated(
-      four_tables.replace(right, wrong),
-      four_apprentices,
-      each("", " --apprentice Cy"),
-    ) == refused(complaint)
+  with_machine(() => {
+    expect run_on(dated_records(four_tables.replace(right, wrong)), each("", " --apprentice Cy"))
+      == refused(complaint)
   })
 }
 
@@ -1243,8 +1235,8 @@ test "the report on everyone lists the rate changes from new tables" with scenar
 
     """
 
-  scenarios.run(main, autostart: false, () => {
-    expect run_dated(four_tables, four_apprentices) == CommandResult { stdout: expected }
+  with_machine(() => {
+    expect run_on(dated_records()) == CommandResult { stdout: expected }
   })
 }
 
@@ -1292,8 +1284,8 @@ test "a pay period that spans two tables is rounded once, and today's table coun
 
     """
 
-  scenarios.run(main, autostart: false, () => {
-    expect run_dated(tables, rows) == CommandResult { stdout: expected }
+  with_machine(() => {
+    expect run_on(dated_records(tables, rows)) == CommandResult { stdout: expected }
   })
 }
 
@@ -1307,9 +1299,9 @@ test "both reports spell a step as the first table does" with scenarios {
     """
 
   rows: List<(Sheet, Text)> = [(:apprentices, "Ana,2026-01-05")]
-  scenarios.run(main, autostart: false, () => {
-    expect run_dated(tables, rows).stdout.count("First") == 2
-    expect run_dated(tables, rows, " --apprentice Ana").stdout.count("First") == 3
+  with_machine(() => {
+    expect run_on(dated_records(tables, rows)).stdout.count("First") == 2
+    expect run_on(dated_records(tables, rows), " --apprentice Ana").stdout.count("First") == 3
   })
 }
 
@@ -1651,12 +1643,12 @@ fn respell(edit rng: Rng, column: Str) -> Text {
 
 test "however its headings are spelled, every column of every file is read" (seed: u64) {
   var rng = random.new(seed), files = with_every_column()
-  expected = report(files, "Ana", day("2026-04-03"))
+  expected = report_on(files, "Ana")
   sheet = each(Sheet.all)
   var lines = files[sheet].lines().map(line => Text(line))
   lines[0] = lines[0].split(',').map(column => respell(edit rng, column)).join(",")
   files[sheet] = lines.join("\n")
-  expect report(files, "Ana", day("2026-04-03")) == expected
+  expect report_on(files, "Ana") == expected
 }
 
 test "however they're spelled, two headings for any one column are refused" (seed: u64) {
