@@ -9,19 +9,19 @@ const example = embed "../example/"
 fn with_machine(scene: fn()) { scenarios.run(main, autostart: false, scene) }
 
 // The machine has a copy of example/, which `command` reports on.
-fn with_example(scene: fn()) {
+pub fn with_example(scene: fn()) {
   with_machine(() => {
     for (name, bytes) in example { write_file("example/{name}", bytes) }
     scene()
   })
 }
 
-fn add_row(file: Str, row: Str) {
+pub fn add_row(file: Str, row: Str) {
   before = read_file("example/{file}") else panic("the example has every file")
   write_file("example/{file}", "{before}{row}\n")
 }
 
-const command = "example --today 2026-04-03"
+pub const command = "example --today 2026-04-03"
 
 // Saves `files` in a folder on the machine, and runs the command on that.
 fn run_on(files: Sheets, options: Str = "") -> CommandResult {
@@ -29,7 +29,7 @@ fn run_on(files: Sheets, options: Str = "") -> CommandResult {
   run_command("records --today 2026-04-03{options}")
 }
 
-fn refused(complaint: Str) -> CommandResult {
+pub fn refused(complaint: Str) -> CommandResult {
   CommandResult { exit_code: 1, stderr: "wagestep: {complaint}\n" }
 }
 
@@ -38,7 +38,7 @@ pub fn report_on(files: Sheets, only: Text? = none) -> Text {
 }
 
 // Returns the complaint about the files, or "accepted".
-fn complaint_about(files: Sheets) -> Text {
+pub fn complaint_about(files: Sheets) -> Text {
   _ = report_on(files) catch sheets.Problem(problem) { return "{problem}" }
   "accepted"
 }
@@ -51,7 +51,7 @@ pub const small_program: List<(Sheet, Text)> = [
 ]
 
 // For each file, a row that could be added to `small_program`.
-const good_rows: List<(Sheet, Text)> = [
+pub const good_rows: List<(Sheet, Text)> = [
   (:wage_table, "3,25.00,30,2,1"),
   (:categories, "safety,10"),
   (:apprentices, "Cy,2026-01-05"),
@@ -64,9 +64,19 @@ const good_rows: List<(Sheet, Text)> = [
 ]
 
 // Returns the complaint about `small_program` with `text` as one of its files, or "accepted".
-fn complaint_about_file(sheet: Sheet, text: Str) -> Text {
+pub fn complaint_about_file(sheet: Sheet, text: Str) -> Text {
   complaint_about(sheets_with_file(sheet, text, small_program))
 }
+
+pub const february_rise = """
+  effective,step,rate,work_hours,class_hours,months
+  2025-06-01,1,20.00,0,0,0
+  2025-06-01,2,22.00,40,6,1
+  2025-06-01,3,25.00,80,12,4
+  2026-02-16,1,21.00,0,0,0
+  2026-02-16,2,23.50,40,6,1
+  2026-02-16,3,26.00,80,12,4
+  """
 
 test "the example's raises and back pay" with scenarios {
   expected = """
@@ -698,19 +708,6 @@ test "a row with a cell too many or too few stops the report, in every file" {
   ) == "{sheet.file_name()}, line {line}: a row has a different number of cells than the header"
 }
 
-test "a heading that's missing or repeated stops the report, even in a file with no rows" {
-  sheet = each(Sheet.all)
-  headings = Text(sheets_with([])[sheet].trim())
-  var files = sheets_with(small_program)
-  for column in headings.split(',') {
-    files[sheet] = headings.split(',').filter(other => other != column).join(",")
-    expect complaint_about(files) == "{sheet.file_name()}, line 1: there's no column named {column}"
-
-    files[sheet] = "{headings}, {column.upper_ascii()}"
-    expect complaint_about(files) == "{sheet.file_name()}, line 1: two columns have the same name"
-  }
-}
-
 const open_quote = "a quote isn't closed on this line, and a cell can't have a line break in it"
 
 test "ditto marks in a column of notes stop the report, so no back pay is owed again"
@@ -826,17 +823,6 @@ test "three digits may follow any other column, or be in one that isn't extra" {
   )
 
   expect complaint_about_file(sheet, text) == "accepted"
-}
-
-test "back pay that's added to the line of headings stops the report" with scenarios {
-  with_example(() => {
-    // Some spreadsheets save a file with no line break at its end.
-    write_file("example/back_pay.csv", "apprentice,date,amount,note")
-    expect run_command(command).exit_code == 0
-
-    add_row("back_pay.csv", "Ana,2026-04-01,48.00,by check")
-    expect run_command(command) == refused("back_pay.csv, line 1: a row has run into the headings")
-  })
 }
 
 test "records that only come near being refused or pointed out all count" {
@@ -1245,16 +1231,6 @@ test "a statement shows the back pay that a starting rate earns" with scenarios 
   })
 }
 
-const february_rise = """
-  effective,step,rate,work_hours,class_hours,months
-  2025-06-01,1,20.00,0,0,0
-  2025-06-01,2,22.00,40,6,1
-  2025-06-01,3,25.00,80,12,4
-  2026-02-16,1,21.00,0,0,0
-  2026-02-16,2,23.50,40,6,1
-  2026-02-16,3,26.00,80,12,4
-  """
-
 test "a table that passes a starting rate is a rate change from that rate" with scenarios {
   expected = """
     Steps reached by 2026-04-03
@@ -1444,101 +1420,6 @@ test "a starting rate above the second step holds until a table passes it" with 
     expect run_hired(hires, february_rise, " --apprentice Ben").stdout
       .contains("\n3     27.00  not yet")
   })
-}
-
-test "a starting rate counts however its heading is spelled, and start_rate is an extra column"
-    with scenarios {
-  apprentices = """
-    Apprentice,Start,Starting Rate,start_rate
-    Ana,2026-01-05,,30.00
-    Ben,2026-01-05,,
-    Cy,2026-02-02,24.00,
-    """
-
-  wage_table = """
-    step,rate,WorkHours,class-hours,months
-    1,20.00,0,0,0
-    2,22.00,40,6,1
-    3,25.00,80,12,4
-    """
-
-  expected = """
-    Steps reached by 2026-04-03
-    Apprentice  Step   Rate  From
-    Ana         1     20.00  2026-01-05
-    Ana         2     22.00  2026-02-10
-    Ben         1     20.00  2026-01-05
-    Ben         2     22.00  2026-02-10
-    Cy          1     24.00  2026-02-02
-
-    Back pay
-    Apprentice    Earned  Wages paid  Back pay issued   Owed  Overpaid  Awaiting payroll
-    Ana         1,840.00    1,792.00             0.00  48.00      0.00             88.00
-    Ben         1,112.00    1,080.00            32.00   0.00      0.00              0.00
-    Cy            384.00      352.00             0.00  32.00      0.00              0.00
-    Total       3,336.00    3,224.00            32.00  80.00      0.00             88.00
-
-    """
-
-  with_example(() => {
-    write_file("example/apprentices.csv", apprentices)
-    expect run_command(command) == CommandResult { stdout: expected }
-
-    write_file("example/wage_table.csv", wage_table)
-    write_file("example/corrections.csv", "apprentice,date,category,hours,Corrected On\n")
-    expect run_command(command) == CommandResult { stdout: expected }
-
-    write_file("example/apprentices.csv", apprentices.replace("start_rate", "starting_rate"))
-    expect run_command(command)
-      == refused("apprentices.csv, line 1: two columns have the same name")
-  })
-}
-
-// Records that have every column, even the optional ones, and a row in every file.
-fn with_every_column() -> Sheets {
-  var files = sheets_with(small_program + good_rows)
-  files[:wage_table] = february_rise
-  files[:apprentices] = "apprentice,start,starting_rate\nAna,2026-01-05,20.50\nBen,2026-01-05,"
-  files
-}
-
-// Draws a heading for a column, with any case and any spaces, hyphens and underscores.
-fn respell(edit rng: Rng, column: Str) -> Text {
-  gaps: [Str] = [" ", "-", "_", " - ", "__", "\t", "\u{a0}", "\u{2010}", "\u{2011}"]
-  var heading = ""
-  for letter in column.replace("_", "").char_list().map(char => "{char}") + [Text("")] {
-    if rng.below(4) == 0 { heading.add(gaps[rng.below(gaps.size)]) }
-    heading.add(if rng.below(2) == 0 { letter.upper_ascii() } else { letter })
-  }
-
-  heading
-}
-
-test "however its headings are spelled, every column of every file is read" (seed: u64) {
-  var rng = random.new(seed), files = with_every_column()
-  expected = report_on(files, "Ana")
-  sheet = each(Sheet.all)
-  var lines = files[sheet].lines().map(line => Text(line))
-  lines[0] = lines[0].split(',').map(column => respell(edit rng, column)).join(",")
-  files[sheet] = lines.join("\n")
-  expect report_on(files, "Ana") == expected
-}
-
-test "however they're spelled, two headings for any one column are refused" (seed: u64) {
-  var rng = random.new(seed), files = with_every_column()
-  sheet = each(Sheet.all)
-  lines = files[sheet].lines().map(line => line.split(',').map(cell => Text(cell)))
-  for at, column in lines[0] {
-    var doubled = lines.map(cells => cells + [cells[at]])
-    doubled[0][at] = respell(edit rng, column)
-    files[sheet] = doubled.map(cells => cells.join(",")).join("\n")
-    expect complaint_about(files) == "{sheet.file_name()}, line 1: two columns have the same name"
-  }
-}
-
-test "extra headings may differ in just their spaces, hyphens and underscores" {
-  extras = each("job no,job_no,job-no,jobno", "-,_,", "starting_rate,Starting Rate")
-  expect complaint_about_file(:classes, "apprentice,date,hours,{extras}") == "accepted"
 }
 
 test "a thousands comma is refused however the amount's heading is spelled" {
