@@ -5,7 +5,7 @@ import ./helpers { day, sheets_with, sheets_with_file }
 
 const example = embed "../example/"
 
-fn with_machine(scene: fn()) { scenarios.run(main, autostart: false, scene) }
+pub fn with_machine(scene: fn()) { scenarios.run(main, autostart: false, scene) }
 
 // The machine has a copy of example/, which `command` reports on.
 pub fn with_example(scene: fn()) {
@@ -23,7 +23,7 @@ pub fn add_row(file: Str, row: Str) {
 pub const command = "example --today 2026-04-03"
 
 // Saves `files` in a folder on the machine, and runs the command on that.
-fn run_on(files: Sheets, options: Str = "") -> CommandResult {
+pub fn run_on(files: Sheets, options: Str = "") -> CommandResult {
   for sheet, text in files { write_file("records/{sheet.file_name()}", text) }
   run_command("records --today 2026-04-03{options}")
 }
@@ -75,6 +75,31 @@ pub const february_rise = """
   2026-02-16,1,21.00,0,0,0
   2026-02-16,2,23.50,40,6,1
   2026-02-16,3,26.00,80,12,4
+  """
+
+// A small program in which Ana has just reached step 2, with `rows` added.
+pub fn small_records(rows: [(Sheet, Text)]) -> Sheets {
+  work: List<(Sheet, Text)> = [
+    (:timesheets, "Ana,2026-01-05,wiring,8\nAna,2026-01-06,wiring,8\nAna,2026-01-07,wiring,8"),
+    (:timesheets, "Ben,2026-01-05,conduit,8"),
+  ]
+
+  sheets_with(small_program + work + rows)
+}
+
+pub const small_report = """
+  Steps reached by 2026-04-03
+  Apprentice  Step   Rate  From
+  Ana         1     20.00  2026-01-05
+  Ana         2     22.00  2026-01-07
+  Ben         1     20.00  2026-01-05
+
+  Back pay
+  Apprentice  Earned  Wages paid  Back pay issued   Owed  Overpaid  Awaiting payroll
+  Ana         496.00      480.00             0.00  16.00      0.00              0.00
+  Ben         160.00      160.00             0.00   0.00      0.00              0.00
+  Total       656.00      640.00             0.00  16.00      0.00              0.00
+
   """
 
 test "the example's raises and back pay" with scenarios {
@@ -224,96 +249,6 @@ test "months that run past the end of the calendar are never met" with scenarios
   })
 }
 
-// Returns Ben's back pay: earned, wages paid, issued, owed, overpaid and awaiting payroll.
-fn bens_pay() -> Text {
-  report = run_command(command).stdout
-  line =
-    report.lines().last_where(each_line => each_line.starts_with("Ben")) else panic("Ben is listed")
-  line.words().list()[1..].join(" ")
-}
-
-test "a correction moves a raise, and back pay that was issued is never owed again" with scenarios {
-  with_example(() => {
-    add_row("corrections.csv", "Ben,2026-02-03,wiring,8,2026-03-20")
-    expect run_command(command).stdout.contains("Ben         2     22.00  2026-02-05")
-    expect bens_pay() == "1,196.00 1,080.00 32.00 84.00 0.00 0.00"
-
-    add_row("back_pay.csv", "Ben,2026-04-10,84.00")
-    expect bens_pay() == "1,196.00 1,080.00 116.00 0.00 0.00 0.00"
-
-    // The correction turns out to be wrong, and is then found to be right after all.
-    add_row("corrections.csv", "Ben,2026-02-03,wiring,4,2026-04-01")
-    expect bens_pay() == "1,112.00 1,080.00 116.00 0.00 84.00 0.00"
-    add_row("corrections.csv", "Ben,2026-02-03,wiring,8,2026-04-02")
-    expect bens_pay() == "1,196.00 1,080.00 116.00 0.00 0.00 0.00"
-  })
-}
-
-test "a correction that's dated before its work stops the report, and isn't overruled"
-    with scenarios {
-  (corrections, complaint) = each(
-    (
-      "Ben,2026-02-03,wiring,8,2026-03-20\nBen,2026-02-03,wiring,4,2025-03-25",
-      "line 3: corrected_on: 2025-03-25 is before the row's date, 2026-02-03",
-    ),
-    (
-      "Ben,2026-02-03,wiring,0,2026-02-02\nBen,2026-02-03,wiring,8,2026-03-20",
-      "line 2: corrected_on: 2026-02-02 is before the row's date, 2026-02-03",
-    ),
-  )
-
-  with_example(() => {
-    add_row("corrections.csv", corrections)
-    expect run_command(command + each("", " --apprentice Ana"))
-      == refused("corrections.csv, {complaint}")
-  })
-}
-
-test "a correction may be made on the day of its work, or remove a row with a future date"
-    with scenarios {
-  expected = """
-    Steps reached by 2026-04-03
-    Apprentice  Step   Rate  From
-    Ana         1     20.00  2026-01-05
-    Ana         2     22.00  2026-02-10
-    Ben         1     20.00  2026-01-05
-    Ben         2     22.00  2026-02-05
-    Cy          1     20.00  2026-02-02
-
-    Back pay
-    Apprentice    Earned  Wages paid  Back pay issued    Owed  Overpaid  Awaiting payroll
-    Ana         1,840.00    1,792.00             0.00   48.00      0.00             88.00
-    Ben         1,196.00    1,080.00            32.00   84.00      0.00              0.00
-    Cy            320.00      352.00             0.00    0.00     32.00              0.00
-    Total       3,356.00    3,224.00            32.00  132.00     32.00             88.00
-
-    """
-
-  with_example(() => {
-    add_row("timesheets.csv", "Ben,2026-02-03,blueprint reading,4\nAna,2062-03-02,wiring,8")
-    add_row("corrections.csv", "Ben,2026-02-03,wiring,0,2026-02-03")
-    add_row("corrections.csv", "Ben,2026-02-03,blueprint reading,8,2026-02-03")
-    add_row("corrections.csv", "Ana,2062-03-02,wiring,0,2026-03-20")
-    expect run_command(command) == CommandResult { stdout: expected }
-  })
-}
-
-test "an entry that would be refused leaves no trace once it's corrected" with scenarios {
-  (wrong, correction) = each(
-    ("Ana,2026-01-06,wiring,80", "Ana,2026-01-06,wiring,0"),
-    ("Ana,2062-01-06,wiring,8", "Ana,2062-01-06,wiring,0"),
-    ("Anna,2026-01-06,wirng,8", "Anna,2026-01-06,wirng,0"),
-  )
-
-  with_example(() => {
-    right = run_command(command)
-    add_row("timesheets.csv", wrong)
-    expect run_command(command).exit_code == 1
-    add_row("corrections.csv", "{correction},2026-03-20")
-    expect run_command(command) == right
-  })
-}
-
 test "a repeated row leaves just a reminder once it's corrected" with scenarios {
   reminder = "Ana's correction on line 2 of corrections.csv replaces 2 timesheet rows."
   with_example(() => {
@@ -325,80 +260,12 @@ test "a repeated row leaves just a reminder once it's corrected" with scenarios 
   })
 }
 
-test "a mistyped correction of 0 hours stops the report, so no day is paid twice" with scenarios {
-  (old_entry, complaint) = each(
-    ("Ana,2026-02-10,wirng", "wirng isn't in categories.csv"),
-    ("Anna,2026-02-10,wiring", "Anna isn't in apprentices.csv"),
-  )
-
-  with_example(() => {
-    add_row("corrections.csv", "{old_entry},0,2026-03-01")
-    add_row("corrections.csv", "Ana,2026-02-10,blueprint reading,8,2026-03-01")
-    expect run_command(command + each("", " --apprentice Ben"))
-      == refused("corrections.csv, line 2: {complaint}")
-  })
-}
-
-// A small program in which Ana has just reached step 2, with `rows` added.
-fn small_records(rows: [(Sheet, Text)]) -> Sheets {
-  work: List<(Sheet, Text)> = [
-    (:timesheets, "Ana,2026-01-05,wiring,8\nAna,2026-01-06,wiring,8\nAna,2026-01-07,wiring,8"),
-    (:timesheets, "Ben,2026-01-05,conduit,8"),
-  ]
-
-  sheets_with(small_program + work + rows)
-}
-
-const small_report = """
-  Steps reached by 2026-04-03
-  Apprentice  Step   Rate  From
-  Ana         1     20.00  2026-01-05
-  Ana         2     22.00  2026-01-07
-  Ben         1     20.00  2026-01-05
-
-  Back pay
-  Apprentice  Earned  Wages paid  Back pay issued   Owed  Overpaid  Awaiting payroll
-  Ana         496.00      480.00             0.00  16.00      0.00              0.00
-  Ben         160.00      160.00             0.00   0.00      0.00              0.00
-  Total       656.00      640.00             0.00  16.00      0.00              0.00
-
-  """
-
 test "a correction of 0 hours with a wrong date is pointed out" with scenarios {
   date = each("2026-01-08", "2025-01-07", "2062-01-07")
   warning = "Ana's correction on line 2 of corrections.csv has nothing to remove."
   with_machine(() => {
     expect run_on(small_records([(:corrections, "ANA,{date},wiring,0,2026-03-01")]))
       == CommandResult { stdout: "{small_report}\nTo check\n{warning}\n" }
-  })
-}
-
-test "a correction of 0 hours removes a misspelled row or earlier correction" with scenarios {
-  without_anas_third_day = """
-    Steps reached by 2026-04-03
-    Apprentice  Step   Rate  From
-    Ana         1     20.00  2026-01-05
-    Ben         1     20.00  2026-01-05
-
-    Back pay
-    Apprentice  Earned  Wages paid  Back pay issued  Owed  Overpaid  Awaiting payroll
-    Ana         320.00      480.00             0.00  0.00    160.00              0.00
-    Ben         160.00      160.00             0.00  0.00      0.00              0.00
-    Total       480.00      640.00             0.00  0.00    160.00              0.00
-
-    """
-
-  with_machine(() => {
-    expect run_on(small_records([
-      (:timesheets, "Anna,2026-01-08,wirng,8"),
-      (:corrections, "Anna,2026-01-08,wirng,0,2026-03-01"),
-    ])) == CommandResult { stdout: small_report }
-
-    expect run_on(small_records([
-      (:corrections, "Ana,2026-01-08,wirng,0,2026-03-02"),
-      (:corrections, "Ana,2026-01-08,wirng,8,2026-03-01"),
-      (:corrections, "Ana,2026-01-07,wiring,0,2026-03-01"),
-    ])) == CommandResult { stdout: without_anas_third_day }
   })
 }
 
@@ -535,18 +402,6 @@ test "a timesheet row of 0 hours ends the reminder of an added entry" with scena
     add_row("timesheets.csv", "Ana,2026-02-11,wiring,0")
     expect reminded == "{run_command(command).stdout}\nTo check\n{reminder}\n"
   })
-}
-
-test "a correction that adds an entry which can't be right stops the report" {
-  (cells, complaint) = each(
-    ("anna,2026-01-08,wiring,6", "anna isn't in apprentices.csv"),
-    ("Ana,2026-01-08,wirng,6", "wirng isn't in categories.csv"),
-    ("Ana,2025-01-08,wiring,6", "2025-01-08 is before Ana started"),
-    ("Ana,2026-01-08,wiring,-6", "hours: has to be from 0 to 24"),
-  )
-
-  files = sheets_with(small_program + [(Sheet.corrections, "{cells},2026-03-01")])
-  expect complaint_about(files) == "corrections.csv, line 2: {complaint}"
 }
 
 test "a timesheet row that's added under a correction doesn't vanish without a word"
