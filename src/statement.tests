@@ -1,8 +1,6 @@
 // Compares the whole report on one apprentice with the day-by-day model.
-import random
+import ./drawn { draw }
 import ./model { Person, Totals, Walk, World, date, last_day, two_places }
-import ./read_program { read_program }
-import ./roster { read_roster }
 
 fn first_date(walk: Walk, otherwise: Str, is_met: fn(Totals) -> Bool) -> Text {
   walk.totals.first_where(is_met).map(totals => "{date(totals.day)}") else otherwise
@@ -143,32 +141,24 @@ fn model_balance(person: Person, walk: Walk) -> List<Text> {
 test "corrected records give each the statement that the model gives for the true ones" (
   seed: u64,
 ) {
-  var rng = random.new(seed)
-  world = model.random_world(edit rng, is_dated: each(false, true))
-  rows = model.rows_for(world, edit rng)
-  files = model.files_for(world, rows)
-
-  today = date(last_day).day_number()
-  table_of_wages = read_program(files)
-  everyone = read_roster(files, table_of_wages, today)
-  category_names = rows.filter(row => row.0 == :categories).map(row => Text(row.1.cut(',').0))
-  leave_rows = rows.filter(row => row.0 == :leave).map(row => row.1)
+  drawn = draw(seed, is_dated: each(false, true))
+  world = drawn.world
+  category_names = drawn.rows_of(:categories).map(row => Text(row.cut(',').0))
   for person in world.people {
     walk = model.model_walk(world, person)
     sections: List<List<Text>> = [
       model_title(world, person),
       model_steps(world, person, walk),
       model_categories(world, person, category_names),
-      model_leave(person, leave_rows),
+      model_leave(person, drawn.rows_of(:leave)),
       model_rates(world, person, walk),
       model_periods(person, walk),
       model_back_pay(person),
       model_balance(person, walk),
     ]
 
-    apprentice = everyone.find(person.name) else panic("everyone is listed")
+    report = statement(drawn.program, drawn.records_of(person), drawn.today)
     expected = sections.filter(lines => not lines.is_empty()).map(lines => lines.join("\n"))
-    expect model.plain_lines(statement(table_of_wages, apprentice, today)).join("\n")
-      == expected.join("\n\n")
+    expect model.plain_lines(report).join("\n") == expected.join("\n\n")
   }
 }

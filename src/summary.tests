@@ -1,11 +1,8 @@
 // Compares the whole report on everyone with the day-by-day model.
-import random
+import ./drawn { draw }
 import ./model {
-  Person, Walk, World, date, last_day, model_amounts, model_walk, plain_lines, random_world,
-  rows_for, two_places,
+  Person, Walk, World, date, last_day, model_amounts, model_walk, plain_lines, two_places,
 }
-import ./read_program { read_program }
-import ./roster { read_roster }
 
 fn model_changes(world: World, person: Person, walk: Walk) -> List<Text> {
   var lines = List<Text>()
@@ -50,13 +47,7 @@ fn model_report(world: World) -> List<Text> {
 }
 
 test "corrected records give the report that the model gives for the true ones" (seed: u64) {
-  var rng = random.new(seed)
-  world = random_world(edit rng, is_dated: each(false, true))
-  files = model.files_for(world, rows_for(world, edit rng))
-
-  today = date(last_day).day_number()
-  table_of_wages = read_program(files)
-  everyone = read_roster(files, table_of_wages, today)
-  report = summary(table_of_wages, everyone.apprentices.values(), today)
-  expect plain_lines(report) == model_report(world)
+  drawn = draw(seed, is_dated: each(false, true))
+  report = summary(drawn.program, drawn.everyone.apprentices.values(), drawn.today)
+  expect plain_lines(report) == model_report(drawn.world)
 }

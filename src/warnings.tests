@@ -1,8 +1,6 @@
 // Compares the lines about work during leave with the day-by-day model.
-import random
+import ./drawn { draw }
 import ./model { Person, date, last_day }
-import ./read_program { read_program }
-import ./roster { read_roster }
 
 // `rows` are those of leave.csv, which may be for others than `people`.
 fn model_lines(people: [Person], rows: [Text]) -> List<Text> {
@@ -29,16 +27,10 @@ fn lines_about_leave(apprentices: [Apprentice]) -> List<Text> {
 }
 
 test "each leave with true work in it has a line, in its file's order" (seed: u64) {
-  var rng = random.new(seed)
-  world = model.random_world(edit rng, is_dated: false)
-  rows = model.rows_for(world, edit rng)
-  files = model.files_for(world, rows)
-
-  everyone = read_roster(files, read_program(files), date(last_day).day_number())
-  leave_rows = rows.filter(row => row.0 == :leave).map(row => row.1)
-  expect lines_about_leave(everyone.apprentices.values()) == model_lines(world.people, leave_rows)
-  for person in world.people {
-    apprentice = everyone.find(person.name) else panic("everyone is listed")
-    expect lines_about_leave([apprentice]) == model_lines([person], leave_rows)
+  drawn = draw(seed, is_dated: false)
+  (people, leave_rows) = (drawn.world.people, drawn.rows_of(:leave))
+  expect lines_about_leave(drawn.everyone.apprentices.values()) == model_lines(people, leave_rows)
+  for person in people {
+    expect lines_about_leave([drawn.records_of(person)]) == model_lines([person], leave_rows)
   }
 }
