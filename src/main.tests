@@ -166,23 +166,88 @@ test "one apprentice's statement" with scenarios {
 }
 
 test "a statement shows a missed paycheck, open leave and an overpayment" with scenarios {
+  expected = """
+    Cy, started 2026-02-02, as of 2026-04-03
+
+    Step   Rate  From        Work hours met  Class hours met  Months met
+    1     20.00  2026-02-02  2026-02-02      2026-02-02       2026-02-02
+    2     22.00  not yet     23.00 to go     6.00 to go       14 days to go
+    3     25.00  not yet     63.00 to go     12.00 to go      106 days to go
+
+    Category           Worked    Cap  Counted
+    wiring              17.00  60.00    17.00
+    blueprint reading    0.00  30.00     0.00
+
+    Leave from  To
+    2026-02-16  no end yet
+
+    Pay from    To          Hours  Earned         Paid  Difference
+    2026-02-01  2026-02-28  16.00  320.00       352.00      -32.00
+    2026-03-01  2026-03-15   1.00   20.00  no paycheck       20.00
+    2026-03-16  2026-03-31   0.00    0.00         0.00        0.00
+
+    Back pay on  Amount
+    2026-04-01    -5.00
+
+    Earned           340.00
+    Wages paid       352.00
+    Back pay issued   -5.00
+    Back pay owed      0.00
+    Overpaid           7.00
+
+    To check
+    Cy has work during the leave on line 3 of leave.csv, first on 2026-03-02.
+
+    """
+
   with_example(() => {
     add_row("timesheets.csv", "Cy,2026-03-02,wiring,1")
     add_row("pay.csv", "Cy,2026-03-16,2026-03-31,0")
     add_row("back_pay.csv", "Cy,2026-04-01,-5")
-    lines = run_command("{command} --apprentice Cy").stdout
-      .lines()
-      .map(line => line.words().list().join(" "))
-    expect lines.has("2026-02-16 no end yet")
-    expect lines.has("2026-03-01 2026-03-15 1.00 20.00 no paycheck 20.00")
-    expect lines.has("2026-04-01 -5.00")
-    expect lines.last_items(5) == [
-      "Back pay owed 0.00",
-      "Overpaid 7.00",
-      "",
-      "To check",
-      "Cy has work during the leave on line 3 of leave.csv, first on 2026-03-02.",
-    ]
+    expect run_command("{command} --apprentice Cy") == CommandResult { stdout: expected }
+  })
+}
+
+test "a statement shows two raises on one day, after a short month and overlapping leave"
+    with scenarios {
+  files = sheets_with([
+    (:wage_table, "1,20.00,0,0,0\n2,22.00,8,0,1\n3,23.01,16,0,1\n4,25.00,16,0,2"),
+    (:categories, "wiring,16"),
+    (:apprentices, "Di,2026-01-31"),
+    (:timesheets, "Di,2026-02-02,wiring,8\nDi,2026-03-03,wiring,8.000\nDi,2026-03-04,wiring,0.50"),
+    (:leave, "Di,2026-02-10,2026-02-12\nDi,2026-02-09,2026-02-11"),
+    (:pay, "Di,2026-02-01,2026-02-28,160.00\nDi,2026-03-01,2026-03-31,170.00"),
+  ])
+
+  expected = """
+    Di, started 2026-01-31, as of 2026-04-03
+
+    Step   Rate  From        Work hours met  Class hours met  Months met
+    1     20.00  2026-01-31  2026-01-31      2026-01-31       2026-01-31
+    2     22.00  2026-03-04  2026-02-02      2026-01-31       2026-03-04
+    3     23.01  2026-03-04  2026-03-03      2026-01-31       2026-03-04
+    4     25.00  not yet     2026-03-03      2026-01-31       1 day to go
+
+    Category  Worked    Cap  Counted
+    wiring     16.50  16.00    16.00
+
+    Leave from  To
+    2026-02-09  2026-02-11
+    2026-02-10  2026-02-12
+
+    Pay from    To          Hours  Earned    Paid  Difference
+    2026-02-01  2026-02-28   8.00  160.00  160.00        0.00
+    2026-03-01  2026-03-31   8.50  171.51  170.00        1.51
+
+    Earned           331.51
+    Wages paid       330.00
+    Back pay issued    0.00
+    Back pay owed      1.51
+
+    """
+
+  with_machine(() => {
+    expect run_on(files, " --apprentice Di") == CommandResult { stdout: expected }
   })
 }
 

@@ -83,6 +83,21 @@ test "an effective date that's blank, unreadable or out of order is refused" {
     == "wage_table.csv, line 5: effective: 2026-05-31 is earlier than the row above"
 }
 
+test "an effective column that's blank throughout isn't taken for a missing one" {
+  expect refusal("effective,{heading},1,20.00,0,0,0\n,2,22.00,40,6,1\n,3,25.00,80,12,4\n")
+    == "wage_table.csv, line 2: effective: must be a date, such as 2026-01-02"
+}
+
+test "an unreadable step is named first, then an unreadable date, and then one out of order" {
+  (bad_step, bad_date) = ("2026-06-01,b,23,50,9,-1\n", "{each("", "soon")},a,21,0,0,0\n")
+  expect refusal(first_table + bad_date + bad_step)
+    == "wage_table.csv, line 5: months: can't be negative"
+  expect refusal("effective,effective_,{heading}2026-06-01,{bad_step}")
+    == "wage_table.csv, line 2: months: can't be negative"
+  expect refusal("{first_table}2024-06-01,a,21,0,0,0\n{bad_date}later,b,23,50,9,6")
+    == "wage_table.csv, line 5: effective: must be a date, such as 2026-01-02"
+}
+
 test "a later table lists just the first table's steps, in the same order" {
   expect second_refusal(["A,21,0,0,0", "B,23,50,9,6"]) == "accepted"
   expect second_refusal(["b,23,50,9,6", "a,21,0,0,0"])

@@ -151,3 +151,21 @@ test "a correction that adds an entry which can't be right stops the report" {
   files = sheets_with(small_program + [(Sheet.corrections, "{cells},2026-03-01")])
   expect complaint_about(files) == "corrections.csv, line 2: {complaint}"
 }
+
+test "a mistyped correction of 0 hours is named as typed, ahead of an overlong day" with scenarios {
+  with_example(() => {
+    add_row("corrections.csv", "Ana,2026-01-05,blueprint reading,17,2026-03-01")
+    add_row("corrections.csv", "Ana,2026-01-05,Wirng,0,2026-03-01")
+    expect run_command(command) == refused("corrections.csv, line 3: Wirng isn't in categories.csv")
+  })
+}
+
+test "a tie is named first, then a corrected_on after today, and then one before its work" {
+  early = "Ana,2026-01-12,wiring,7,2026-01-11"
+  future = "Ana,2026-01-05,wiring,7,2026-04-04"
+  tie = "Ben,2026-02-03,wiring,8,2026-03-20\nBEN,2026-02-03,wiring,6,2026-03-20"
+  expect complaint_about(small_records([(:corrections, "{future}\n{tie}")]))
+    == "corrections.csv, line 4: line 3 corrects the same entry on the same day, so keep just one"
+  expect complaint_about(small_records([(:corrections, "{early}\n{future}")]))
+    == "corrections.csv, line 3: corrected_on: 2026-04-04 is after today"
+}

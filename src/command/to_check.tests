@@ -319,3 +319,48 @@ test "corrections that replace several rows are listed among the others" with sc
     expect run_command("{command} --apprentice Ben") == CommandResult { stdout: on_ben }
   })
 }
+
+test "each correction of an entry has its own doubt, and only rows with hours are counted"
+    with scenarios {
+  timesheets = """
+    Ben,2026-02-04,wirng,3
+    ben,2026-02-04,Wirng,2
+    Ben,2026-02-03,wiring,-4
+    """
+
+  corrections = """
+    Cy,2026-02-04,wiring,2,2026-03-02
+    Ben,2026-02-04,wirng,0,2026-03-01
+    Ben,2026-02-03,wiring,8,2026-03-01
+    Cy,2026-02-04,wiring,0,2026-03-01
+    """
+
+  expected = """
+    Steps reached by 2026-04-03
+    Apprentice  Step   Rate  From
+    Ana         1     20.00  2026-01-05
+    Ana         2     22.00  2026-02-10
+    Ben         1     20.00  2026-01-05
+    Ben         2     22.00  2026-02-05
+    Cy          1     20.00  2026-02-02
+
+    Back pay
+    Apprentice    Earned  Wages paid  Back pay issued    Owed  Overpaid  Awaiting payroll
+    Ana         1,840.00    1,792.00             0.00   48.00      0.00             88.00
+    Ben         1,196.00    1,080.00            32.00   84.00      0.00              0.00
+    Cy            360.00      352.00             0.00    8.00      0.00              0.00
+    Total       3,396.00    3,224.00            32.00  140.00      0.00             88.00
+
+    To check
+    Cy's correction on line 2 of corrections.csv adds an entry that isn't on the timesheet.
+    Ben's correction on line 3 of corrections.csv replaces 2 timesheet rows.
+    Cy's correction on line 5 of corrections.csv has nothing to remove.
+
+    """
+
+  with_example(() => {
+    add_row("timesheets.csv", timesheets)
+    add_row("corrections.csv", corrections)
+    expect run_command(command) == CommandResult { stdout: expected }
+  })
+}
