@@ -1,4 +1,5 @@
 // One apprentice's records, after corrections. Only the paychecks have to be in order.
+import ./doubts { Doubt }
 import ./units { Amount, DailyHours, Day, Rate }
 
 // `category` is a position in the program's list of categories.
@@ -27,15 +28,7 @@ pub data Apprentice {
   leave: List<Leave> = [],
   paychecks: List<Paycheck> = [],
   back_pay: List<BackPay> = [],
-
-  // The lines of corrections.csv on which a correction of 0 hours has nothing to remove.
-  stray_lines: List<Int> = [],
-
-  // The lines on which a correction adds an entry that isn't on the timesheet.
-  addition_lines: List<Int> = [],
-
-  // The lines on which a correction replaces several timesheet rows, each with how many.
-  overwrite_lines: List<(Int, Int)> = [],
+  doubts: List<Doubt> = [],
 }
 
 // The work may be in any order, since a correction moves its entry to the end of the list.

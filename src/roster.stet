@@ -5,9 +5,10 @@ import csv
 import time { Date }
 import unicode
 import ./apprentice { Apprentice, BackPay, Class, Leave, Paycheck, Work, have_same_records }
+import ./doubts { Doubt }
 import ./program { Category, Program, in_force }
 import ./sheets { Place, Problem, Row, Sheet, Sheets }
-import ./timesheets { Correction, Entry, Overwrite, Slot, Timesheets, cells_of, read_timesheets }
+import ./timesheets { Correction, Entry, Slot, Timesheets, cells_of, read_timesheets }
 import ./units { Amount, DailyHours, Day, Hours, Name, Rate, date_text, figure }
 
 // The apprentices are keyed by `unicode.name_key`, and are in the order of apprentices.csv.
@@ -49,15 +50,7 @@ pub fn read_roster(files: Sheets, program: Program, today: Day) -> Roster {
   }
 
   claim if succeeds {
-    has_strays(result, read_timesheets(files, today).strays, keys_of(program.categories))
-  }
-
-  claim if succeeds {
-    has_additions(result, read_timesheets(files, today).additions)
-  }
-
-  claim if succeeds {
-    has_overwrites(result, read_timesheets(files, today).overwrites)
+    has_doubts(result, read_timesheets(files, today).doubts, keys_of(program.categories))
   }
 
   claim if succeeds { has_classes(result, class_rows(files)) }
@@ -140,39 +133,35 @@ fn Roster.add_apprentices(edit self, rows: [Row<ApprenticeRow>], program: Progra
   }
 }
 
-// Strays come first, since the hours that one was meant to remove may be why other work is refused.
+// Mistyped removals come first, since the hours that one was meant to remove may be why other
+// work is refused.
 fn Roster.add_timesheets(edit self, recorded: Timesheets, category_keys: [Text]) {
-  proved require every added in recorded.additions { recorded.entries.has(added) }
   claim succeeds
-    == (are_listed(old self, recorded.strays, category_keys)
+    == (removals_have_listed_names(old self, recorded.doubts, category_keys)
       and is_possible_timesheet(old self, recorded.entries, category_keys))
   claim if succeeds { gained_timesheets(old self, self, recorded, category_keys) }
 
-  @add_strays(recorded.strays, category_keys)
+  @refuse_mistyped_removals(recorded.doubts, category_keys)
   @add_work(recorded.entries, category_keys)
-  @note_additions(recorded.additions)
-  @note_overwrites(recorded.overwrites)
+  @add_doubts(recorded.doubts)
 }
 
-// A stray's date isn't checked. However wrong it is, the report only points the row out.
-fn Roster.add_strays(edit self, strays: [Correction], category_keys: [Text]) {
-  // An unlisted name is refused. Otherwise each stray is left with its apprentice, to be pointed
-  // out.
-  claim succeeds == every stray in strays {
-    (old self).find(stray.apprentice) is not none and category_keys.has(stray.entry.slot.category)
-  }
+// Refuses a correction that has nothing to remove and an unlisted name. Its date isn't checked.
+// However wrong that is, the report only points the row out.
+fn Roster.refuse_mistyped_removals(self, doubts: [Doubt], category_keys: [Text]) {
+  claim succeeds == removals_have_listed_names(self, doubts, category_keys)
 
-  claim if succeeds { has_strays(self, strays, category_keys) }
-  claim if succeeds { gained_only_strays(old self, self) }
+  for doubt in doubts {
+    if doubt.reason is not :nothing_to_remove { continue }
 
-  for stray in strays {
-    place = stray.entry.place
-    edit apprentice = @named(stray.apprentice, place)
-    if not category_keys.has(stray.entry.slot.category) {
-      fail place.problem("{stray.category} isn't in categories.csv")
+    Correction { entry, apprentice, category, .. } = doubt.correction
+    if @find(entry.slot.apprentice) is none {
+      fail entry.place.problem("{apprentice} isn't in apprentices.csv")
     }
 
-    apprentice.stray_lines.push(place.line)
+    if not category_keys.has(entry.slot.category) {
+      fail entry.place.problem("{category} isn't in categories.csv")
+    }
   }
 }
 
@@ -216,29 +205,15 @@ fn Roster.add_work(edit self, entries: [Entry], category_keys: [Text]) {
   }
 }
 
-fn Roster.note_additions(edit self, additions: [Entry]) {
-  claim succeeds == every added in additions { is_listed(old self, added.slot.apprentice) }
-  claim if succeeds { gained_additions(old self, self, additions) }
+// A name that's still unlisted here isn't refused, since a correction of 0 hours removed its rows.
+fn Roster.add_doubts(edit self, doubts: [Doubt]) {
+  claim gained_doubts(old self, self, doubts)
 
-  for done, added in additions {
-    invariant gained_additions(old self, self, additions[..done])
+  for done, doubt in doubts {
+    invariant gained_doubts(old self, self, doubts[..done])
 
-    edit apprentice = @named(added.slot.apprentice, added.place)
-    apprentice.addition_lines.push(added.place.line)
-  }
-}
-
-// An unlisted name isn't refused here, since a correction of 0 hours may have removed its rows.
-fn Roster.note_overwrites(edit self, overwrites: [Overwrite]) {
-  claim gained_overwrites(old self, self, overwrites)
-
-  for done, overwrite in overwrites {
-    invariant gained_overwrites(old self, self, overwrites[..done])
-
-    key = unicode.name_key(overwrite.entry.slot.apprentice)
-    if edit @apprentices.get(key) is some(apprentice) {
-      apprentice.overwrite_lines.push((overwrite.entry.place.line, overwrite.row_count))
-    }
+    key = unicode.name_key(doubt.correction.entry.slot.apprentice)
+    if edit @apprentices.get(key) is some(apprentice) { apprentice.doubts.push(doubt) }
   }
 }
 

@@ -113,57 +113,30 @@ spec fn has_no_records(roster: Roster) -> Bool {
   }
 }
 
-spec fn gained_only_strays(before: Roster, after: Roster) -> Bool {
-  has_each_changed(before, after, (_, was, now) => {
-    now == Apprentice { ..was, stray_lines: now.stray_lines }
-  })
-}
-
-spec fn are_listed(roster: Roster, strays: [Correction], category_keys: [Text]) -> Bool {
-  every stray in strays {
-    is_listed(roster, stray.apprentice) and category_keys.has(stray.entry.slot.category)
+// Whether each correction with nothing to remove has a listed apprentice and category.
+spec fn removals_have_listed_names(roster: Roster, doubts: [Doubt], category_keys: [Text]) -> Bool {
+  every doubt in doubts {
+    at = doubt.correction.entry.slot
+    if doubt.reason is :nothing_to_remove {
+      is_listed(roster, at.apprentice) and category_keys.has(at.category)
+    }
   }
 }
 
-// Whether each correction with nothing to remove is noted for its apprentice.
-spec fn has_strays(roster: Roster, strays: [Correction], category_keys: [Text]) -> Bool {
-  are_listed(roster, strays, category_keys) and every stray in strays {
-    roster.find(stray.apprentice) is some(owner) and owner.stray_lines.has(stray.entry.place.line)
-  }
+spec fn doubts_of(doubts: [Doubt], key: Text) -> [Doubt] {
+  doubts.filter(doubt => is_for(doubt.correction.entry.slot.apprentice, key))
 }
 
-spec fn lines_of(entries: [Entry], key: Text) -> [Int] {
-  entries.filter(entry => is_for(entry.slot.apprentice, key)).map(entry => entry.place.line)
-}
-
-spec fn gained_additions(before: Roster, after: Roster, additions: [Entry]) -> Bool {
+spec fn gained_doubts(before: Roster, after: Roster, doubts: [Doubt]) -> Bool {
   has_each_changed(before, after, (key, was, now) => {
-    now == Apprentice { ..was, addition_lines: now.addition_lines }
-      and now.addition_lines == was.addition_lines + lines_of(additions, key)
+    now == Apprentice { ..was, doubts: now.doubts }
+      and now.doubts == was.doubts + doubts_of(doubts, key)
   })
 }
 
-spec fn has_additions(roster: Roster, additions: [Entry]) -> Bool {
-  every key, listed in roster.apprentices { listed.addition_lines == lines_of(additions, key) }
-}
-
-spec fn overwrites_of(overwrites: [Overwrite], key: Text) -> [(Int, Int)] {
-  overwrites
-    .filter(overwrite => is_for(overwrite.entry.slot.apprentice, key))
-    .map(overwrite => (overwrite.entry.place.line, overwrite.row_count))
-}
-
-spec fn gained_overwrites(before: Roster, after: Roster, overwrites: [Overwrite]) -> Bool {
-  has_each_changed(before, after, (key, was, now) => {
-    now == Apprentice { ..was, overwrite_lines: now.overwrite_lines }
-      and now.overwrite_lines == was.overwrite_lines + overwrites_of(overwrites, key)
-  })
-}
-
-spec fn has_overwrites(roster: Roster, overwrites: [Overwrite]) -> Bool {
-  every key, listed in roster.apprentices {
-    listed.overwrite_lines == overwrites_of(overwrites, key)
-  }
+spec fn has_doubts(roster: Roster, doubts: [Doubt], category_keys: [Text]) -> Bool {
+  removals_have_listed_names(roster, doubts, category_keys)
+    and every key, listed in roster.apprentices { listed.doubts == doubts_of(doubts, key) }
 }
 
 spec fn gained_timesheets(
@@ -172,22 +145,14 @@ spec fn gained_timesheets(
   recorded: Timesheets,
   category_keys: [Text],
 ) -> Bool {
-  has_strays(after, recorded.strays, category_keys)
-    and has_each_changed(before, after, (key, was, now) => {
-      now == Apprentice {
-        ..was,
-        work: now.work,
-        stray_lines: now.stray_lines,
-        addition_lines: now.addition_lines,
-        overwrite_lines: now.overwrite_lines,
+  has_each_changed(before, after, (key, was, now) => {
+    now == Apprentice { ..was, work: now.work, doubts: now.doubts }
+      and now.doubts == was.doubts + doubts_of(recorded.doubts, key)
+      and every work: Work {
+        now.work.count_of(work)
+          == was.work.count_of(work) + times_entered(recorded.entries, key, work, category_keys)
       }
-        and now.addition_lines == was.addition_lines + lines_of(recorded.additions, key)
-        and now.overwrite_lines == was.overwrite_lines + overwrites_of(recorded.overwrites, key)
-        and every work: Work {
-          now.work.count_of(work)
-            == was.work.count_of(work) + times_entered(recorded.entries, key, work, category_keys)
-        }
-    })
+  })
 }
 
 spec fn has_work(roster: Roster, entries: [Entry], category_keys: [Text]) -> Bool {
@@ -214,9 +179,7 @@ spec fn kept_timesheets(before: Roster, after: Roster) -> Bool {
       and now.start == was.start
       and now.starting_rate == was.starting_rate
       and now.work == was.work
-      and now.stray_lines == was.stray_lines
-      and now.addition_lines == was.addition_lines
-      and now.overwrite_lines == was.overwrite_lines
+      and now.doubts == was.doubts
   })
 }
 

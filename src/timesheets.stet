@@ -5,6 +5,7 @@ part proofs/timesheets
 import csv
 import time { Date }
 import unicode
+import ./doubts { Doubt, find_doubts, has_row, is_warranted, rows_with_hours }
 import ./sheets { Place, Row, Sheets }
 import ./units { Day, Hours, Name, date_text }
 
@@ -17,19 +18,8 @@ pub data Entry { slot: Slot, hours: Hours, place: Place }
 // `entry` takes the place of whatever was in its slot. The names here are as they were typed.
 pub data Correction { entry: Entry, made: Day, apprentice: Text, category: Text }
 
-// `entry` is from a correction that stands, and replaces `row_count` timesheet rows that have
-// hours.
-pub data Overwrite { entry: Entry, row_count: Int }
-
-// An entry of no hours is the same as no entry, so those are left out of `entries`. Three kinds of
-// correction may well be a mistake: `strays` have 0 hours and nothing to remove, `additions` are
-// the entries that have no timesheet row behind them, and `overwrites` replace two rows or more.
-pub data Timesheets {
-  entries: List<Entry>,
-  strays: List<Correction>,
-  additions: List<Entry>,
-  overwrites: List<Overwrite>,
-}
+// An entry of no hours is the same as no entry, so those are left out of `entries`.
+pub data Timesheets { entries: List<Entry>, doubts: List<Doubt> }
 
 data TimesheetRow is csv.Csv { apprentice: Name, date: Date, category: Name, hours: Hours }
 
@@ -66,40 +56,30 @@ pub fn read_timesheets(files: Sheets, today: Day) -> Timesheets {
   }
 
   claim if succeeds {
-    every correction: Correction {
-      result.strays.has(correction)
-        == (read_corrections(files).has(correction)
-          and has_nothing_to_remove(read_entries(files), read_corrections(files), correction))
-    }
-  }
-
-  claim if succeeds {
-    every entry: Entry {
-      result.additions.has(entry)
-        == is_addition(read_entries(files), read_corrections(files), entry)
+    every doubt: Doubt {
+      result.doubts.has(doubt) == is_warranted(doubt, read_entries(files), read_corrections(files))
     }
   }
 
   // No hours are paid unnoticed with no timesheet row behind them.
   claim if succeeds {
     every entry: Entry {
-      result.additions.has(entry)
+      (any doubt in result.doubts {
+        doubt.reason is :adds_an_entry and doubt.correction.entry == entry
+      })
         == (result.entries.has(entry)
           and entry.hours > 0
           and not has_row(read_entries(files), entry.slot))
     }
   }
 
-  claim if succeeds {
-    are_overwrites(result.overwrites, read_entries(files), read_corrections(files))
-  }
-
   // Where a slot has several rows with hours, none of them is dropped unnoticed.
   claim if succeeds {
     every row in read_entries(files) {
       if row.hours > 0 and rows_with_hours(read_entries(files), row.slot) >= 2 {
-        result.entries.has(row)
-          or any overwrite in result.overwrites { overwrite.entry.slot == row.slot }
+        result.entries.has(row) or any doubt in result.doubts {
+          doubt.reason is :replaces_rows(_) and doubt.correction.entry.slot == row.slot
+        }
       }
     }
   }
@@ -130,15 +110,9 @@ pub fn read_timesheets(files: Sheets, today: Day) -> Timesheets {
     )
   }
 
-  unmatched = without_a_row(entries, corrections)
-  proof only_the_unmatched_matter(entries, corrections, unmatched)
-  Timesheets {
-    // This is first so that `entries` can be freed as soon as they've been corrected.
-    overwrites: overwrites(entries, corrections),
-    entries: corrected(entries, corrections).filter(entry => entry.hours != 0),
-    strays: strays(unmatched),
-    additions: additions(unmatched),
-  }
+  // This is first so that `entries` can be freed as soon as they've been corrected.
+  doubts = find_doubts(entries, corrections)
+  Timesheets { entries: corrected(entries, corrections).filter(entry => entry.hours != 0), doubts }
 }
 
 // Whether `entry` is what a row with these cells says.
@@ -226,7 +200,7 @@ spec fn is_corrected(corrections: [Correction], at: Slot) -> Bool {
   any correction in corrections { correction.entry.slot == at }
 }
 
-spec fn is_latest(corrections: [Correction], correction: Correction) -> Bool {
+pub spec fn is_latest(corrections: [Correction], correction: Correction) -> Bool {
   corrections.has(correction) and every other in corrections {
     if other.entry.slot == correction.entry.slot { other.made <= correction.made }
   }
@@ -272,7 +246,7 @@ fn corrected(entries: [Entry], corrections: [Correction]) -> List<Entry> {
     + latest.values().map(correction => correction.entry)
 }
 
-fn latest_by_slot(corrections: [Correction]) -> Map<Slot, Correction> {
+pub fn latest_by_slot(corrections: [Correction]) -> Map<Slot, Correction> {
   claim every correction in corrections { result.has(correction.entry.slot) }
   claim every at, correction in result {
     correction.entry.slot == at and is_latest(corrections, correction)
@@ -315,128 +289,4 @@ fn first_too_early(corrections: [Correction]) -> Correction? {
   early.first_where(correction => {
     correction.entry.hours != 0 or correction.made < latest[correction.entry.slot].made
   })
-}
-
-spec fn has_nothing_to_remove(
-  entries: [Entry],
-  corrections: [Correction],
-  correction: Correction,
-) -> Bool {
-  correction.entry.hours == 0
-    and (every entry in entries { entry.slot != correction.entry.slot })
-    and every other in corrections {
-      not (other.entry.slot == correction.entry.slot and other.made < correction.made)
-    }
-}
-
-spec fn has_row(entries: [Entry], at: Slot) -> Bool {
-  any entry in entries { entry.slot == at }
-}
-
-// Whether `added` is from a correction that stands, has hours and has no row on the timesheet.
-spec fn is_addition(entries: [Entry], corrections: [Correction], added: Entry) -> Bool {
-  added.hours > 0 and not has_row(entries, added.slot) and any correction in corrections {
-    correction.entry == added and is_latest(corrections, correction)
-  }
-}
-
-// Returns the corrections whose slots have no row on the timesheet, not even one of 0 hours.
-fn without_a_row(entries: [Entry], corrections: [Correction]) -> List<Correction> {
-  claim every correction: Correction {
-    result.has(correction)
-      == (corrections.has(correction) and not has_row(entries, correction.entry.slot))
-  }
-
-  var slots = Set.of(corrections.map(correction => correction.entry.slot))
-  for done, entry in entries {
-    invariant every correction in corrections {
-      slots.has(correction.entry.slot) == not has_row(entries[..done], correction.entry.slot)
-    }
-
-    _ = slots.swap_remove(entry.slot)
-  }
-
-  corrections.filter(correction => slots.has(correction.entry.slot))
-}
-
-// Of corrections that have no timesheet row, returns those of 0 hours that have no earlier one to
-// remove either, even if a later one replaces them.
-fn strays(corrections: [Correction]) -> List<Correction> {
-  claim every correction in corrections {
-    result.has(correction) == has_nothing_to_remove([], corrections, correction)
-  }
-
-  claim every stray in result { corrections.has(stray) }
-
-  var first_made = Map<Slot, Day>()
-  for done, correction in corrections {
-    invariant every earlier in corrections[..done] {
-      first_made.get(earlier.entry.slot) is some(first) and first <= earlier.made
-    }
-
-    invariant every at, first in first_made {
-      any other in corrections { other.entry.slot == at and other.made == first }
-    }
-
-    if first_made.get(correction.entry.slot) is some(made) and made < correction.made { continue }
-    first_made[correction.entry.slot] = correction.made
-  }
-
-  corrections.filter(correction => {
-    correction.entry.hours == 0 and first_made.get(correction.entry.slot) == correction.made
-  })
-}
-
-// Of corrections that have no timesheet row, returns the entries of those that stand and have
-// hours.
-fn additions(corrections: [Correction]) -> List<Entry> {
-  claim if has_no_ties(corrections) {
-    every entry: Entry { result.has(entry) == is_addition([], corrections, entry) }
-  }
-
-  corrected([], corrections).filter(entry => entry.hours > 0)
-}
-
-spec fn rows_with_hours(entries: [Entry], at: Slot) -> Int {
-  entries.count(entry => entry.slot == at and entry.hours > 0)
-}
-
-// Whether `found` has each correction that stands and replaces several rows with hours, with their
-// count, and no other.
-spec fn are_overwrites(found: [Overwrite], entries: [Entry], corrections: [Correction]) -> Bool {
-  (every correction in corrections {
-    if is_latest(corrections, correction) and rows_with_hours(entries, correction.entry.slot) >= 2 {
-      any overwrite in found { overwrite.entry == correction.entry }
-    }
-  })
-    and every overwrite in found {
-      overwrite.row_count == rows_with_hours(entries, overwrite.entry.slot)
-        and overwrite.row_count >= 2
-        and any correction in corrections {
-          correction.entry == overwrite.entry and is_latest(corrections, correction)
-        }
-    }
-}
-
-fn overwrites(entries: [Entry], corrections: [Correction]) -> List<Overwrite> {
-  claim if has_no_ties(corrections) { are_overwrites(result, entries, corrections) }
-
-  latest = latest_by_slot(corrections)
-  var counts = Map<Slot, Int>()
-  for done, entry in entries {
-    invariant every at, _ in latest {
-      (counts.get(at) else 0) == rows_with_hours(entries[..done], at)
-    }
-
-    if entry.hours > 0 and latest.has(entry.slot) { counts.increment(entry.slot) }
-  }
-
-  var found = List<Overwrite>()
-  for at, correction in latest {
-    if counts.get(at) is some(row_count) and row_count >= 2 {
-      found.push(Overwrite { entry: correction.entry, row_count })
-    }
-  }
-
-  found
 }

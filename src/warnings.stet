@@ -1,6 +1,7 @@
 // Points out records that are accepted as they stand, but are likely to be a mistake.
 import printf
 import ./apprentice { Apprentice, Leave }
+import ./doubts { Reason }
 import ./progress { is_leave }
 import ./units { Day, date_text }
 
@@ -53,24 +54,28 @@ fn worked_leave(apprentice: Apprentice) -> List<WorkedLeave> {
   })
 }
 
-// If a correction has the wrong date, the hours that it was meant to remove or replace are still
-// paid. If it replaces several rows, one may have been added since, and earns nothing.
 fn corrections_to_check(apprentices: [Apprentice]) -> List<Text> {
-  var doubts = List<(Int, Text, Text)>()
+  var found = List<Warning>()
   for apprentice in apprentices {
-    for line in apprentice.stray_lines {
-      doubts.push((line, apprentice.name, "has nothing to remove"))
-    }
-
-    for line in apprentice.addition_lines {
-      doubts.push((line, apprentice.name, "adds an entry that isn't on the timesheet"))
-    }
-
-    for (line, row_count) in apprentice.overwrite_lines {
-      doubts.push((line, apprentice.name, "replaces {row_count} timesheet rows"))
+    for doubt in apprentice.doubts {
+      line = doubt.correction.entry.place.line
+      text =
+        "{apprentice.name}'s correction on line {line} of corrections.csv {wording(doubt.reason)}."
+      found.push(Warning { line, text })
     }
   }
 
-  doubts.sorted()
-    .map(((line, name, doubt)) => "{name}'s correction on line {line} of corrections.csv {doubt}.")
+  found.sort_by_int(warning => warning.line)
+  found.map(warning => warning.text)
+}
+
+// What to say about one line of a file.
+data Warning { line: Int, text: Text }
+
+fn wording(reason: Reason) -> Text {
+  match reason {
+    :nothing_to_remove => "has nothing to remove"
+    :adds_an_entry => "adds an entry that isn't on the timesheet"
+    :replaces_rows(count) => "replaces {count} timesheet rows"
+  }
 }

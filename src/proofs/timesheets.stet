@@ -58,36 +58,6 @@ proof fn count_in_slot(
   }
 }
 
-// A slot has a row or it doesn't, so `unmatched` has all of a slot's corrections or none of them.
-proof fn only_the_unmatched_matter(
-  entries: [Entry],
-  corrections: [Correction],
-  unmatched: [Correction],
-) {
-  require every correction: Correction {
-    unmatched.has(correction)
-      == (corrections.has(correction) and not has_row(entries, correction.entry.slot))
-  }
-
-  claim if has_no_ties(corrections) { has_no_ties(unmatched) }
-  claim every correction: Correction {
-    (unmatched.has(correction) and has_nothing_to_remove([], unmatched, correction))
-      == (corrections.has(correction) and has_nothing_to_remove(entries, corrections, correction))
-  }
-
-  claim every entry: Entry {
-    is_addition([], unmatched, entry) == is_addition(entries, corrections, entry)
-  }
-
-  prove every correction in unmatched {
-    corrections.has(correction) and not has_row(entries, correction.entry.slot)
-  }
-
-  prove every correction in corrections {
-    unmatched.has(correction) or has_row(entries, correction.entry.slot)
-  }
-}
-
 // The entries without their places, which are only for messages.
 pub spec fn cells_of(entries: [Entry]) -> [(Slot, Hours)] {
   entries.map(entry => (entry.slot, entry.hours))
