@@ -1,5 +1,6 @@
 // Finds the corrections that may well be a mistake, for the report to list under "To check".
-import ./timesheets { Correction, Entry, Slot, is_latest, latest_by_slot }
+import ./timesheets { Correction, is_latest, latest_by_slot }
+import ./timesheets_file { Entry, Slot }
 import ./units { Day, Hours }
 
 // The first two suggest a wrong date or category, which leaves the old hours to be paid. With the

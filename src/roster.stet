@@ -8,7 +8,8 @@ import ./apprentice { Apprentice, BackPay, Class, Leave, Paycheck, Work, have_sa
 import ./doubts { Doubt }
 import ./program { Category, Program, in_force }
 import ./sheets { Place, Problem, Row, Sheet, Sheets }
-import ./timesheets { Correction, Entry, Slot, Timesheets, cells_of, read_timesheets }
+import ./timesheets { Correction, Timesheets, cells_of, read_timesheets }
+import ./timesheets_file { Entry, Slot }
 import ./units { Amount, DailyHours, Day, Hours, Name, Rate, date_text, figure }
 
 // The apprentices are keyed by `unicode.name_key`, and are in the order of apprentices.csv.

@@ -4,24 +4,16 @@ part proofs/timesheets
 
 import csv
 import time { Date }
-import unicode
 import ./doubts { Doubt, find_doubts, has_row, is_warranted, rows_with_hours }
-import ./sheets { Place, Row, Sheets }
+import ./sheets { Row, Sheets }
+import ./timesheets_file { Entry, Slot, is_row, read_entries, slot }
 import ./units { Day, Hours, Name, date_text }
-
-// What an entry is for. The names are in the form in which they're compared.
-pub data Slot { apprentice: Text, date: Date, category: Text }
-
-// Nothing in an entry has been checked yet, beyond its form.
-pub data Entry { slot: Slot, hours: Hours, place: Place }
 
 // `entry` takes the place of whatever was in its slot. The names here are as they were typed.
 pub data Correction { entry: Entry, made: Day, apprentice: Text, category: Text }
 
 // An entry of no hours is the same as no entry, so those are left out of `entries`.
 pub data Timesheets { entries: List<Entry>, doubts: List<Doubt> }
-
-data TimesheetRow is csv.Csv { apprentice: Name, date: Date, category: Name, hours: Hours }
 
 data CorrectionRow is csv.Csv {
   apprentice: Name,
@@ -115,22 +107,6 @@ pub fn read_timesheets(files: Sheets, today: Day) -> Timesheets {
   Timesheets { entries: corrected(entries, corrections).filter(entry => entry.hours != 0), doubts }
 }
 
-// Whether `entry` is what a row with these cells says.
-spec fn is_row(entry: Entry, apprentice: Str, date: Date, category: Str, hours: Hours) -> Bool {
-  entry.slot.apprentice == unicode.name_key(apprentice)
-    and entry.slot.date == date
-    and entry.slot.category == unicode.name_key(category)
-    and entry.hours == hours
-}
-
-spec fn are_entries(entries: [Entry], rows: [Row<TimesheetRow>]) -> Bool {
-  entries.size == rows.size and every at, row in rows {
-    cells = row.value
-    is_row(entries[at], cells.apprentice, cells.date, cells.category, cells.hours)
-      and entries[at].place == row.place
-  }
-}
-
 spec fn are_corrections(corrections: [Correction], rows: [Row<CorrectionRow>]) -> Bool {
   corrections.size == rows.size and every at, row in rows {
     (cells, correction) = (row.value, corrections[at])
@@ -139,18 +115,6 @@ spec fn are_corrections(corrections: [Correction], rows: [Row<CorrectionRow>]) -
       and correction.made == time.epoch_day(cells.corrected_on)
       and correction.apprentice == cells.apprentice
   }
-}
-
-pub fn read_entries(files: Sheets) -> List<Entry> {
-  claim if succeeds {
-    are_entries(result, sheets.rows<TimesheetRow>(files, :timesheets))
-  }
-
-  sheets.rows<TimesheetRow>(files, :timesheets).map(row => Entry {
-    slot: slot(row.value.apprentice, row.value.date, row.value.category),
-    hours: row.value.hours,
-    place: row.place,
-  })
 }
 
 spec fn has_no_ties(corrections: [Correction]) -> Bool {
@@ -190,10 +154,6 @@ pub fn read_corrections(files: Sheets) -> List<Correction> {
   }
 
   corrections
-}
-
-fn slot(apprentice: Str, date: Date, category: Str) -> Slot {
-  Slot { apprentice: unicode.name_key(apprentice), date, category: unicode.name_key(category) }
 }
 
 spec fn is_corrected(corrections: [Correction], at: Slot) -> Bool {

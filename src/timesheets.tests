@@ -1,5 +1,6 @@
 import random
 import ./helpers { day, sheets_with }
+import ./sheets { Place }
 
 fn read(timesheets: Str, corrections: Str) -> List<Text> {
   files = sheets_with([(:timesheets, timesheets), (:corrections, corrections)])

@@ -11,7 +11,8 @@ import ../roster { differ_only_in_work, read_roster }
 import ../runs { Run, are_runs }
 import ../sheets { Sheets }
 import ../standing { Standing, assess, cents_earned, is_assessed }
-import ../timesheets { is_true_timesheet, read_corrections, read_entries, read_timesheets }
+import ../timesheets { is_true_timesheet, read_corrections, read_timesheets }
+import ../timesheets_file { read_entries }
 import ../units { Day }
 
 // `faulty` has a timesheet and its corrections. `right` has the true timesheet, and no corrections.
