@@ -1,5 +1,5 @@
 // Finds the corrections that may well be a mistake, for the report to list under "To check".
-import ./timesheets { Correction, is_latest, latest_by_slot }
+import ./corrections_file { Correction, Corrections, is_latest }
 import ./timesheets_file { Entry, Slot }
 import ./units { Day, Hours }
 
@@ -37,21 +37,20 @@ spec fn is_earliest(corrections: [Correction], correction: Correction) -> Bool {
 }
 
 // `entries` are the timesheet's rows before any correction, including those of 0 hours.
-pub fn find_doubts(entries: [Entry], corrections: [Correction]) -> List<Doubt> {
+pub fn find_doubts(entries: [Entry], corrections: Corrections) -> List<Doubt> {
   claim every doubt: Doubt {
-    result.has(doubt) == is_warranted(doubt, entries, corrections)
+    result.has(doubt) == is_warranted(doubt, entries, corrections.all)
   }
 
-  latest = latest_by_slot(corrections)
-  row_counts = count_replaced_rows(entries, latest)
-  first_made = first_made_by_slot(corrections)
-  corrections.filter_map(correction => {
+  row_counts = count_replaced_rows(entries, corrections.latest)
+  first_made = first_made_by_slot(corrections.all)
+  corrections.all.filter_map(correction => {
     at = correction.entry.slot
     reason = try reason_to_doubt(
       correction.entry.hours,
       row_count: row_counts.get(at),
       is_first: first_made.get(at) == correction.made,
-      stands: latest.get(at)?.made == correction.made,
+      stands: corrections.stands(correction),
     )
     Doubt { correction, reason }
   })

@@ -5,10 +5,11 @@ import csv
 import time { Date }
 import unicode
 import ./apprentice { Apprentice, BackPay, Class, Leave, Paycheck, Work, have_same_records }
+import ./corrections_file { Correction }
 import ./doubts { Doubt }
 import ./program { Category, Program, in_force }
 import ./sheets { Place, Problem, Row, Sheet, Sheets }
-import ./timesheets { Correction, Timesheets, cells_of, read_timesheets }
+import ./timesheets { Timesheets, cells_of, read_timesheets }
 import ./timesheets_file { Entry, Slot }
 import ./units { Amount, DailyHours, Day, Hours, Name, Rate, date_text, figure }
 

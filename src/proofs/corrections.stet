@@ -1,6 +1,7 @@
 // Proves that once a timesheet is corrected, every date and amount is what it would have been had
 // the timesheet always been right. None of this is built.
 import ../apprentice { Apprentice, have_same_records }
+import ../corrections_file { read_corrections }
 import ../earnings { rate_due, step_held }
 import ../months { days_to_serve }
 import ../pay { spans }
@@ -11,7 +12,7 @@ import ../roster { differ_only_in_work, read_roster }
 import ../runs { Run, are_runs }
 import ../sheets { Sheets }
 import ../standing { Standing, assess, cents_earned, is_assessed }
-import ../timesheets { is_true_timesheet, read_corrections, read_timesheets }
+import ../timesheets { is_true_timesheet, read_timesheets }
 import ../timesheets_file { read_entries }
 import ../units { Day }
 
@@ -26,8 +27,12 @@ pub proof fn corrected_is_as_if_always_right(
   require differ_only_in_work(faulty, right)
   require read_roster(faulty, program, today) returns _
   require read_roster(right, program, today) returns _
-  require is_true_timesheet(read_entries(right), read_entries(faulty), read_corrections(faulty))
-  require read_corrections(right).is_empty()
+  require is_true_timesheet(
+    read_entries(right),
+    read_entries(faulty),
+    read_corrections(faulty, today).all,
+  )
+  require read_corrections(right, today).all.is_empty()
 
   spec corrected = read_roster(faulty, program, today).apprentices.get(key)
   spec always_right = read_roster(right, program, today).apprentices.get(key)
@@ -43,7 +48,7 @@ pub proof fn corrected_is_as_if_always_right(
     read_timesheets(right, today).entries,
     read_entries(right),
     read_entries(faulty),
-    read_corrections(faulty),
+    read_corrections(faulty, today).all,
   )
   roster.same_entries_give_same_records(faulty, right, program, today)
   if corrected is some(a) and always_right is some(b) {
