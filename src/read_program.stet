@@ -86,7 +86,8 @@ fn read_table(rows: [WageRow], earlier: [WageTable], categories: [Category]) -> 
 
   var steps = List<Step>()
   for at, row in rows {
-    complaint = departure(row.step, at, earlier) else objection(row.step, steps, categories)
+    complaint = fault_across_tables(row.step, at, earlier)
+      else fault_within_table(row.step, steps, categories)
     if complaint is some(message) { fail row.place.problem(message) }
     steps.push(row.step)
   }
@@ -102,7 +103,7 @@ fn read_table(rows: [WageRow], earlier: [WageTable], categories: [Category]) -> 
 
 // Says why `step` can't be at position `at` of a table that follows the `earlier` ones, if it
 // can't.
-fn departure(step: Step, at: Size, earlier: [WageTable]) -> Text? {
+fn fault_across_tables(step: Step, at: Size, earlier: [WageTable]) -> Text? {
   first = try earlier.first()
   expected =
     first.steps.get(at) else return "step {step.name} is past the end of the first table's steps"
@@ -117,8 +118,8 @@ fn departure(step: Step, at: Size, earlier: [WageTable]) -> Text? {
   none
 }
 
-// Says why `step` can't follow the `earlier` ones, if it can't.
-fn objection(step: Step, earlier: [Step], categories: [Category]) -> Text? {
+// Says why `step` can't follow the `earlier` steps of its own table, if it can't.
+fn fault_within_table(step: Step, earlier: [Step], categories: [Category]) -> Text? {
   if earlier.any(other => is_same_name(other.name, step.name)) {
     return "step {step.name} is listed twice"
   }

@@ -76,49 +76,33 @@ fn read_headings(text: Str, columns: [Text]) -> csv.Reader {
 }
 
 fn parse<T: csv.Csv + Owned>(text: Str, sheet: Sheet, optional: [Str]) -> List<Row<T>> {
-  // A row is one line. Otherwise two stray quotes, such as ditto marks, would make one cell of the
-  // rows between them.
-  if text.lines().find_where(line => breaks_inside_a_cell(line)) is some(at) {
-    fail Place { sheet, line: at + 1 }.problem(
-      "a quote isn't closed on this line, and a cell can't have a line break in it"
-    )
-  }
-
+  refuse_line_breaks_in_cells(text, sheet)
   columns = csv.column_names<T>()
   var reader = read_headings(text, columns)
-
-  // This can't wait for the first row. A file with one record and no headings would look empty.
-  for column in columns {
-    if not reader.names.has(column) and not optional.has(column) {
-      fail Place { sheet, line: 1 }.problem("there's no column named {column}")
-    }
-  }
+  refuse_missing_columns(reader.names, columns, optional, sheet)
 
   splittable = splittable_columns(reader.names, columns)
   var parsed = List<Row<T>>()
   while reader.next() {
     if reader.row.all(cell => cell.is_blank()) { continue }
     place = Place { sheet, line: reader.line }
-    for at in splittable {
-      (number, next) = (reader.row[at].trim(), reader.row[at + 1].trim())
-      if looks_like_one_number(number, next) {
-        fail place.problem(
-          "{reader.names[at]}: if {number},{next} is one number, drop the comma, or else write {number} with decimals, as {number}.00"
-        )
-      }
-    }
-
+    refuse_split_numbers(reader, splittable, place)
     value = reader.decode<T>(csv.RecordOptions { allow_missing: optional, trim_cells: true })
     parsed.push(Row { value, place })
   }
 
-  // A row that's added after headings with no line break becomes more headings. No later row would
-  // have that many cells, so a file that has one may put a date or a number in a heading.
-  if parsed.is_empty() and reader.names.any(name => looks_like_a_value(name)) {
-    fail Place { sheet, line: 1 }.problem("a row has run into the headings")
-  }
-
+  if parsed.is_empty() { refuse_a_row_in_the_headings(reader.names, sheet) }
   parsed
+}
+
+// A row is one line. Otherwise two stray quotes, such as ditto marks, would make one cell of the
+// rows between them.
+fn refuse_line_breaks_in_cells(text: Str, sheet: Sheet) {
+  if text.lines().find_where(line => breaks_inside_a_cell(line)) is some(at) {
+    fail Place { sheet, line: at + 1 }.problem(
+      "a quote isn't closed on this line, and a cell can't have a line break in it"
+    )
+  }
 }
 
 // A CR by itself is a line break too. Any other fault is left for the file's reader to report.
@@ -126,6 +110,26 @@ fn breaks_inside_a_cell(line: Str) -> Bool {
   if not line.has('"') { return false }
   _ = csv.rows(line.cut('\r').0, ',') catch e { return e.kind is :unclosed_quote }
   false
+}
+
+// This can't wait for the first row. A file with one record and no headings would look empty.
+fn refuse_missing_columns(headings: [Text], columns: [Text], optional: [Str], sheet: Sheet) {
+  for column in columns {
+    if not headings.has(column) and not optional.has(column) {
+      fail Place { sheet, line: 1 }.problem("there's no column named {column}")
+    }
+  }
+}
+
+fn refuse_split_numbers(reader: csv.Reader, splittable: [Int], place: Place) {
+  for at in splittable {
+    (number, next) = (reader.row[at].trim(), reader.row[at + 1].trim())
+    if looks_like_one_number(number, next) {
+      fail place.problem(
+        "{reader.names[at]}: if {number},{next} is one number, drop the comma, or else write {number} with decimals, as {number}.00"
+      )
+    }
+  }
 }
 
 // Returns the positions of the amounts and caps that an extra column follows. A thousands comma
@@ -144,6 +148,14 @@ fn looks_like_one_number(first: Str, second: Str) -> Bool {
   1 <= thousands.size <= 3
     and units.size == 3
     and [thousands, units, decimals else ""].all(part => part.bytes.all(byte => byte.is_digit()))
+}
+
+// A row that's added after headings with no line break becomes more headings. No later row would
+// have that many cells, so this is only for a file that has no rows.
+fn refuse_a_row_in_the_headings(headings: [Text], sheet: Sheet) {
+  if headings.any(heading => looks_like_a_value(heading)) {
+    fail Place { sheet, line: 1 }.problem("a row has run into the headings")
+  }
 }
 
 // Every kind of record has a date or a number. A date may have been joined to other text.
