@@ -1,21 +1,35 @@
 // Reads wage_table.csv and categories.csv.
 import csv
+import format { Flat }
 import time { Date }
 import unicode
 import ./program { Category, Program, Step, WageTable }
-import ./sheets { Place, Sheets }
-import ./units { Day }
+import ./sheets { Place, Row, Sheets }
+import ./units { Day, date_text }
 
-data DateCell is csv.Csv { effective: Date }
+// The day on which a row's table takes effect, which is none if the file has no such column. Its
+// cell is read as a Date, since a `Date?` would take a blank one for a missing column.
+data Effective { day: Day? }
 
-// A row of wage_table.csv. `effective` is none if the file has no such column.
+Effective is StandIn {
+  fn stand_in(self) -> Date { panic("wage_table.csv is never written") }
+
+  fn from_stand_in(take date: Date) -> Effective? {
+    claim result is some(effective) and effective.day == time.epoch_day(date)
+
+    Effective { day: date.day_number() }
+  }
+}
+
+data WageCells is csv.Csv { step: Flat<Step>, effective: Effective = Effective { day: none } }
+
 data WageRow { effective: Day?, step: Step, place: Place }
 
 pub fn read_program(files: Sheets) -> Program {
   // No row is skipped, changed or moved, and each is in the table of its own date.
   claim if succeeds {
     result.tables.flat_map(wages => wages.steps)
-        == sheets.rows<Step>(files, :wage_table).map(row => row.value)
+        == wage_cells(files).map(row => row.value.step.value)
       and result.categories == sheets.rows<Category>(files, :categories).map(row => row.value)
   }
 
@@ -44,35 +58,33 @@ pub fn read_program(files: Sheets) -> Program {
   Program { tables, categories }
 }
 
+fn wage_cells(files: Sheets) -> List<Row<WageCells>> {
+  sheets.rows<WageCells>(files, :wage_table, optional: ["effective"]) catch problem {
+    // A mistake in `effective` is named only if the rest of the file can be read.
+    _ = sheets.rows<Step>(files, :wage_table)
+    fail problem
+  }
+}
+
 fn wage_rows(files: Sheets) -> List<WageRow> {
   claim if succeeds {
-    result.map(row => row.step) == sheets.rows<Step>(files, :wage_table).map(row => row.value)
+    result.map(row => row.step) == wage_cells(files).map(row => row.value.step.value)
   }
 
   claim if succeeds {
-    if sheets.has_column(files, :wage_table, "effective") {
-      every at, row in result {
-        sheets.rows<DateCell>(files, :wage_table).get(at) is some(cell)
-          and row.effective == time.epoch_day(cell.value.effective)
-      }
-    } else {
-      every row in result { row.effective is none }
-    }
+    result.map(row => row.effective) == wage_cells(files).map(row => row.value.effective.day)
   }
 
-  steps = sheets.rows<Step>(files, :wage_table)
-  if not sheets.has_column(files, :wage_table, "effective") {
-    return steps.map(row => WageRow { effective: none, step: row.value, place: row.place })
-  }
+  rows = wage_cells(files).map(row => WageRow {
+    effective: row.value.effective.day,
+    step: row.value.step.value,
+    place: row.place,
+  })
 
-  dates = sheets.rows<DateCell>(files, :wage_table).map(row => row.value.effective)
-  var rows = List<WageRow>()
-  for at, row in steps {
-    if at > 0 and dates[at] < dates[at - 1] {
-      fail row.place.problem("effective: {dates[at]} is earlier than the row above")
+  for at in 1..rows.size {
+    if rows[at].effective is some(day) and rows[at - 1].effective is some(above) and day < above {
+      fail rows[at].place.problem("effective: {date_text(day)} is earlier than the row above")
     }
-
-    rows.push(WageRow { effective: dates[at].day_number(), step: row.value, place: row.place })
   }
 
   rows

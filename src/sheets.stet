@@ -47,14 +47,6 @@ pub fn rows<T: csv.Csv + Owned>(
   }
 }
 
-// Headings that can't be read have no columns. It's for `rows` to say what's wrong with them, and
-// to refuse a column that has two.
-pub fn has_column(sheets: Sheets, sheet: Sheet, column: Str) -> Bool {
-  text = sheets.get(sheet) else panic("every sheet is loaded")
-  reader = csv.named_reader(text, ',') catch _ { return false }
-  reader.names.any(heading => heading_key(heading) == heading_key(column))
-}
-
 // A heading matches a column whatever its case, spaces, hyphens and underscores. One that was
 // pasted may have Unicode's spaces or hyphens, which look just the same.
 fn heading_key(heading: Str) -> List<Char> {
