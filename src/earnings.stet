@@ -47,7 +47,31 @@ spec fn is_rate_due(program: Program, apprentice: Apprentice, day: Int, rate: Ra
     })
 }
 
-pub fn shifts(program: Program, apprentice: Apprentice, today: Day) -> List<Shift> {
+// Whether `reached` has the first day on which each step's requirements were met.
+pub spec fn are_first_days(
+  reached: [Day?],
+  program: Program,
+  apprentice: Apprentice,
+  today: Int,
+) -> Bool {
+  required = in_force(program, apprentice.start).steps
+  reached.size == required.size and every at, step in required {
+    is_first_day(
+      reached[at],
+      apprentice.start,
+      today,
+      day => qualifies(program.categories, step, apprentice, day),
+    )
+  }
+}
+
+pub fn shifts(
+  program: Program,
+  apprentice: Apprentice,
+  reached: [Day?],
+  today: Day,
+) -> List<Shift> {
+  proved require are_first_days(reached, program, apprentice, today)
   require every entry in apprentice.work { apprentice.start <= entry.day <= today }
 
   // Every entry is there once, with all of its hours, at the rate that's due.
@@ -65,32 +89,11 @@ pub fn shifts(program: Program, apprentice: Apprentice, today: Day) -> List<Shif
       and shift.rate >= (apprentice.starting_rate else 0)
   }
 
-  reached = program.table_on(apprentice.start).steps
-    .map(step => raises.milestones(program.categories, step, apprentice, today).reached())
-
   apprentice.work.map(entry => Shift {
     day: entry.day,
     hours: entry.hours,
     rate: step_and_rate(program, apprentice, reached, entry.day).1,
   })
-}
-
-// Whether `reached` has the first day on which each step's requirements were met.
-pub spec fn are_first_days(
-  reached: [Day?],
-  program: Program,
-  apprentice: Apprentice,
-  today: Int,
-) -> Bool {
-  required = in_force(program, apprentice.start).steps
-  reached.size == required.size and every at, step in required {
-    is_first_day(
-      reached[at],
-      apprentice.start,
-      today,
-      day => qualifies(program.categories, step, apprentice, day),
-    )
-  }
 }
 
 // The last step that's been reached is the highest whose requirements are met.

@@ -24,9 +24,16 @@ fn program_with(tables: [WageTable]) -> Program {
   }
 }
 
+fn shifts_of(program: Program, apprentice: Apprentice) -> List<Shift> {
+  today: Day = 9
+  reached = program.table_on(apprentice.start).steps
+    .map(step => raises.milestones(program.categories, step, apprentice, today).reached())
+  shifts(program, apprentice, reached, today)
+}
+
 fn shifts_for(work: [Work]) -> List<Shift> {
   three_steps = program_with([wage_table(none, [20, 22, 25], 10)])
-  shifts(three_steps, Apprentice { name: "Ana", start: 1, work }, 9)
+  shifts_of(three_steps, Apprentice { name: "Ana", start: 1, work })
 }
 
 test "all of the day of a raise is at the new rate" {
@@ -52,7 +59,7 @@ test "hours beyond a cap are paid in full" {
 fn rates_from(start: Day, tables: [WageTable], starting_rate: Rate? = none) -> List<Rate> {
   work = List.filled_by(4, at => Work { day: start + at, category: 0, hours: 4 })
   ana = Apprentice { name: "Ana", start, starting_rate, work }
-  shifts(program_with(tables), ana, 9).map(shift => shift.rate)
+  shifts_of(program_with(tables), ana).map(shift => shift.rate)
 }
 
 test "a table's rates hold from its own day until the day before the next" {

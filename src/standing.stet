@@ -106,8 +106,9 @@ pub fn assess(program: Program, apprentice: Apprentice, today: Day) -> Standing 
     == apprentice.work.sum(entry => entry.hours.units)
 
   steps = list_steps(program, apprentice, today)
-  runs = rate_runs(program, apprentice, steps.map(((_, dates)) => dates.reached()), today)
-  shifts = earnings.shifts(program, apprentice, today)
+  reached = steps.map(((_, dates)) => dates.reached())
+  runs = rate_runs(program, apprentice, reached, today)
+  shifts = earnings.shifts(program, apprentice, reached, today)
   ledger = pay.ledger(shifts, apprentice.paychecks, apprentice.start, today)
   balance = pay.balance(ledger.periods, apprentice.back_pay)
   Standing { steps, runs, ledger, balance }
