@@ -1,4 +1,6 @@
 // Finds the day on which an apprentice reached a step.
+part proofs/raises
+
 import ./apprentice { Apprentice }
 import ./months { days_in_months, days_to_serve }
 import ./program { Category, Step }
@@ -68,11 +70,9 @@ pub fn milestones(
 }
 
 fn work_hours_met(categories: [Category], step: Step, apprentice: Apprentice, today: Day) -> Day? {
-  claim if result is some(met) { apprentice.start <= met <= today }
-  claim every day in apprentice.start..=today {
-    (counted_by(categories, apprentice.work, day) >= step.work_hours.units)
-      == (result is some(met) and met <= day)
-  }
+  claim is_first_day(result, apprentice.start, today, day => {
+    counted_by(categories, apprentice.work, day) >= step.work_hours.units
+  })
 
   // Hours that are enough on one day are enough on every later day, as `first_day` needs.
   proof progress.counted_hours_never_fall(categories, apprentice.work)
@@ -82,11 +82,9 @@ fn work_hours_met(categories: [Category], step: Step, apprentice: Apprentice, to
 }
 
 fn class_hours_met(step: Step, apprentice: Apprentice, today: Day) -> Day? {
-  claim if result is some(met) { apprentice.start <= met <= today }
-  claim every day in apprentice.start..=today {
-    (attended_by(apprentice.classes, day) >= step.class_hours.units)
-      == (result is some(met) and met <= day)
-  }
+  claim is_first_day(result, apprentice.start, today, day => {
+    attended_by(apprentice.classes, day) >= step.class_hours.units
+  })
 
   // The search relies on classroom hours only adding up.
   proof progress.class_hours_never_fall(apprentice.classes)
@@ -96,12 +94,10 @@ fn class_hours_met(step: Step, apprentice: Apprentice, today: Day) -> Day? {
 }
 
 fn months_met(step: Step, apprentice: Apprentice, today: Day) -> Day? {
-  claim if result is some(met) { apprentice.start <= met <= today }
-  claim every day in apprentice.start..=today {
-    (served_before(apprentice.start, apprentice.leave, day)
-        >= days_to_serve(apprentice.start, step.months))
-      == (result is some(met) and met <= day)
-  }
+  claim is_first_day(result, apprentice.start, today, day => {
+    served_before(apprentice.start, apprentice.leave, day)
+      >= days_to_serve(apprentice.start, step.months)
+  })
 
   // The search relies on leave only pausing the count of days, and never taking any back.
   proof progress.days_served_never_fall(apprentice.start, apprentice.leave)

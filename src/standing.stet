@@ -68,7 +68,7 @@ pub spec fn as_listed(
   }
 }
 
-pub spec fn are_listed(
+pub spec fn are_dated_and_priced(
   steps: [(Step, Milestones)],
   program: Program,
   apprentice: Apprentice,
@@ -89,7 +89,7 @@ pub spec fn is_assessed(
   apprentice: Apprentice,
   today: Int,
 ) -> Bool {
-  are_listed(assessed.steps, program, apprentice, today)
+  are_dated_and_priced(assessed.steps, program, apprentice, today)
     and are_runs(assessed.runs, program, apprentice, today)
     and is_divided(assessed.ledger, apprentice.paychecks, apprentice.start, today)
     and (every period in assessed.ledger.periods { is_priced(period, program, apprentice) })
@@ -115,7 +115,7 @@ pub fn assess(program: Program, apprentice: Apprentice, today: Day) -> Standing 
 }
 
 fn list_steps(program: Program, apprentice: Apprentice, today: Day) -> List<(Step, Milestones)> {
-  claim are_listed(result, program, apprentice, today)
+  claim are_dated_and_priced(result, program, apprentice, today)
 
   var steps = List<(Step, Milestones)>()
   for at, step in program.table_on(apprentice.start).steps {

@@ -7,7 +7,7 @@ import ../months { days_to_serve }
 import ../pay { spans }
 import ../program { Program, Step, in_force }
 import ../progress { attended_by, counted_by, hours_worked, served_before }
-import ../raises { Milestones, is_dated, is_first_day, qualifies }
+import ../raises { Milestones, is_dated, milestones_are_unique, qualifies }
 import ../roster { differ_only_in_work, read_roster }
 import ../runs { Run, are_runs }
 import ../sheets { Sheets }
@@ -79,7 +79,7 @@ proof fn same_hours_count(program: Program, a: Apprentice, b: Apprentice, day: I
   claim counted_by(program.categories, a.work, day) == counted_by(program.categories, b.work, day)
 }
 
-pub proof fn same_dates(
+proof fn same_dates(
   program: Program,
   step: Step,
   a: Apprentice,
@@ -97,38 +97,7 @@ pub proof fn same_dates(
     counted_by(program.categories, a.work, day) == counted_by(program.categories, b.work, day)
   }
 
-  only_one_first_day(
-    one.work_hours,
-    other.work_hours,
-    a.start,
-    today,
-    day => counted_by(program.categories, a.work, day) >= step.work_hours.units,
-  )
-  only_one_first_day(
-    one.class_hours,
-    other.class_hours,
-    a.start,
-    today,
-    day => attended_by(a.classes, day) >= step.class_hours.units,
-  )
-  only_one_first_day(
-    one.months,
-    other.months,
-    a.start,
-    today,
-    day => served_before(a.start, a.leave, day) >= days_to_serve(a.start, step.months),
-  )
-}
-
-proof fn only_one_first_day(
-  one: Day?,
-  other: Day?,
-  start: Int,
-  today: Int,
-  holds: fn(Int) -> Bool,
-) {
-  require is_first_day(one, start, today, holds), is_first_day(other, start, today, holds)
-  claim one == other
+  milestones_are_unique(program.categories, step, a, today, one, other)
 }
 
 proof fn same_rate(program: Program, a: Apprentice, b: Apprentice, day: Int) {

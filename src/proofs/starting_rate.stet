@@ -1,9 +1,9 @@
 // Proves that a starting rate has no bearing on any date. None of this is built.
 import ../apprentice { Apprentice }
 import ../program { Program, in_force }
+import ../raises { milestones_are_unique }
 import ../standing { Standing, is_assessed }
 import ../units { Day }
-import ./corrections { same_dates }
 
 // `was` and `now` are what `assess` gives before and after the rate is added, changed or removed.
 pub proof fn a_starting_rate_moves_no_step(
@@ -22,6 +22,13 @@ pub proof fn a_starting_rate_moves_no_step(
 
   required = in_force(program, before.start).steps
   prove every step in 0..required.size { now.steps[step].1 == was.steps[step].1 } by {
-    same_dates(program, required[step], before, before, today, now.steps[step].1, was.steps[step].1)
+    milestones_are_unique(
+      program.categories,
+      required[step],
+      before,
+      today,
+      now.steps[step].1,
+      was.steps[step].1,
+    )
   }
 }

@@ -3,9 +3,9 @@
 import ../apprentice { Apprentice }
 import ../earnings { rate_due }
 import ../program { Program, a_table_leaves_earlier_days_alone, has_added_table, in_force }
+import ../raises { milestones_are_unique }
 import ../standing { Standing, cents_earned, exact_wages, is_assessed }
 import ../units { Day }
-import ./corrections { same_dates }
 
 // `was` and `now` are what `assess` gives before and after the table is added.
 pub proof fn a_new_table_moves_no_step(
@@ -28,10 +28,9 @@ pub proof fn a_new_table_moves_no_step(
   a_table_leaves_earlier_days_alone(before, after, at, effective, apprentice.start)
   required = in_force(before, apprentice.start).steps
   prove every step in 0..required.size { now.steps[step].1 == was.steps[step].1 } by {
-    same_dates(
-      before,
+    milestones_are_unique(
+      before.categories,
       required[step],
-      apprentice,
       apprentice,
       today,
       now.steps[step].1,
