@@ -70,6 +70,7 @@ pub fn read_timesheets(files: Sheets, today: Day) -> Timesheets {
 
   // This is first so that `entries` can be freed as soon as they've been corrected.
   doubts = find_doubts(entries, corrections)
+  proof doubts_about_the_latest_are_found(doubts, entries, corrections.all)
   Timesheets { entries: corrected(entries, corrections).filter(entry => entry.hours != 0), doubts }
 }
 

@@ -58,6 +58,34 @@ proof fn count_in_slot(
   }
 }
 
+// Names the doubt that points out a correction which adds an entry or replaces several rows.
+proof fn doubts_about_the_latest_are_found(
+  found: [Doubt],
+  entries: [Entry],
+  corrections: [Correction],
+) {
+  require every doubt: Doubt {
+    found.has(doubt) == is_warranted(doubt, entries, corrections)
+  }
+
+  claim every correction in corrections {
+    if is_latest(corrections, correction)
+        and correction.entry.hours > 0
+        and not has_row(entries, correction.entry.slot) {
+      found.has(Doubt { correction, reason: :adds_an_entry })
+    }
+  }
+
+  claim every correction in corrections {
+    count = rows_with_hours(entries, correction.entry.slot)
+    if is_latest(corrections, correction) and 2 <= count <= Int.max_value() {
+      found.has(Doubt { correction, reason: :replaces_rows(count) })
+    }
+  }
+
+  claim every doubt in found { is_warranted(doubt, entries, corrections) }
+}
+
 // The entries without their places, which are only for messages.
 pub spec fn cells_of(entries: [Entry]) -> [(Slot, Hours)] {
   entries.map(entry => (entry.slot, entry.hours))
