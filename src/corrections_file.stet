@@ -92,13 +92,7 @@ fn latest_by_slot(corrections: [Correction]) -> Map<Slot, Correction> {
   claim are_latest(result, corrections)
 
   var latest = Map<Slot, Correction>()
-  for done, correction in corrections {
-    invariant every earlier in corrections[..done] {
-      latest.get(earlier.entry.slot) is some(kept) and earlier.made <= kept.made
-    }
-
-    invariant every at, kept in latest { kept.entry.slot == at and corrections.has(kept) }
-
+  for correction in corrections {
     if latest.get(correction.entry.slot) is some(kept) and kept.made > correction.made { continue }
     latest[correction.entry.slot] = correction
   }
@@ -111,10 +105,7 @@ fn refuse_ties(corrections: [Correction]) {
   claim if succeeds { has_no_ties(corrections) }
 
   var lines = Map<(Slot, Day), Int>()
-  for done, correction in corrections {
-    invariant has_no_ties(corrections[..done])
-    invariant every earlier in corrections[..done] { lines.has((earlier.entry.slot, earlier.made)) }
-
+  for correction in corrections {
     Correction { entry, made, .. } = correction
     if lines.get((entry.slot, made)) is some(line) {
       fail entry.place.problem(

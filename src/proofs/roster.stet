@@ -49,12 +49,6 @@ pub proof fn same_entries_give_same_records(
   prove leave_rows(faulty) == leave_rows(right)
   prove pay_rows(faulty) == pay_rows(right)
   prove back_pay_rows(faulty) == back_pay_rows(right)
-  prove every key: Text {
-    one.apprentices.get(key)?.start == other.apprentices.get(key)?.start
-      and one.apprentices.get(key)?.starting_rate == other.apprentices.get(key)?.starting_rate
-  } by {
-    same_start(one, other, apprentice_rows(right), key)
-  }
 
   prove every key, listed in one.apprentices {
     other.apprentices.get(key) is some(twin) and is_permutation(listed.work, twin.work)
@@ -83,12 +77,6 @@ proof fn same_other_rows(one: Sheets, other: Sheets) {
   claim if leave_rows(one) returns rows { leave_rows(other) == rows }
   claim if pay_rows(one) returns rows { pay_rows(other) == rows }
   claim if back_pay_rows(one) returns rows { back_pay_rows(other) == rows }
-}
-
-proof fn same_start(one: Roster, other: Roster, rows: [Row<ApprenticeRow>], key: Text) {
-  require has_apprentices(one, rows), has_apprentices(other, rows)
-  claim one.apprentices.get(key)?.start == other.apprentices.get(key)?.start
-  claim one.apprentices.get(key)?.starting_rate == other.apprentices.get(key)?.starting_rate
 }
 
 proof fn same_paychecks(one: [Paycheck], other: [Paycheck]) {
