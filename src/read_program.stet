@@ -59,6 +59,10 @@ pub fn read_program(files: Sheets) -> Program {
 }
 
 fn wage_cells(files: Sheets) -> List<Row<WageCells>> {
+  claim if succeeds {
+    result == sheets.rows<WageCells>(files, :wage_table, optional: ["effective"])
+  }
+
   sheets.rows<WageCells>(files, :wage_table, optional: ["effective"]) catch problem {
     // A mistake in `effective` is named only if the rest of the file can be read.
     _ = sheets.rows<Step>(files, :wage_table)
