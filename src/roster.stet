@@ -137,7 +137,7 @@ fn Roster.add_apprentices(edit self, rows: [Row<ApprenticeRow>], program: Progra
 
 // Mistyped removals come first, since the hours that one was meant to remove may be why other
 // work is refused.
-fn Roster.add_timesheets(edit self, recorded: Timesheets, category_keys: [Text]) {
+fn Roster.add_timesheets(edit self, take recorded: Timesheets, category_keys: [Text]) {
   claim succeeds
     == (removals_have_listed_names(old self, recorded.doubts, category_keys)
       and is_possible_timesheet(old self, recorded.entries, category_keys))
@@ -208,11 +208,12 @@ fn Roster.add_work(edit self, entries: [Entry], category_keys: [Text]) {
 }
 
 // A name that's still unlisted here isn't refused, since a correction of 0 hours removed its rows.
-fn Roster.add_doubts(edit self, doubts: [Doubt]) {
+fn Roster.add_doubts(edit self, take doubts: List<Doubt>) {
   claim gained_doubts(old self, self, doubts)
 
-  for done, doubt in doubts {
-    invariant gained_doubts(old self, self, doubts[..done])
+  spec given = doubts
+  for done, doubt in take doubts {
+    invariant gained_doubts(old self, self, given[..done])
 
     key = unicode.name_key(doubt.correction.entry.slot.apprentice)
     if edit @apprentices.get(key) is some(apprentice) { apprentice.doubts.push(doubt) }

@@ -122,5 +122,5 @@ fn corrected(entries: [Entry], corrections: Corrections) -> List<Entry> {
   latest = corrections.latest
   proof each_slot_is_replaced_once(entries, latest)
   entries.filter(entry => not latest.has(entry.slot))
-    + latest.values().map(correction => correction.entry)
+    + latest.map((_, correction) => correction.entry)
 }
